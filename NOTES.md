@@ -1,0 +1,18 @@
+# Notes
+
+## Open questions
+- **How few samples are "too few"?** SPEC.md doesn't say. We chose fewer than 100, where the error range grows past about 20% either way. An exact count is never unreliable, however small.
+- **How sure is an error range?** We chose 95%.
+- **May a union outgrow a sketch's table?** Other theta sketches trim a union by lowering its cutoff again. SPEC.md says "always use the lowest cutoff among them", so ours isn't trimmed, and can hold as many hashes as its inputs together.
+- **Do sketches have to be saved, or to withstand chosen visitor numbers?** SPEC.md asks for neither, so there's no file format, and the hash has no secret key.
+
+## Rules that must always hold
+1. My counts are exact until a sketch first has to discard a hash, and no count is called exact after that.
+2. Seeing a visitor again never changes an estimate.
+3. A sketch holds the hash of every visitor below its cutoff and no others, and its table never grows.
+4. A union, an intersection or a difference uses the lowest cutoff among its inputs, and counts just the right visitors below it. Nobody is said to have missed a campaign that they saw.
+5. A result that rests on too few samples is marked unreliable.
+6. The true count is inside the error range about 19 times in 20, or more often.
+7. Each campaign on a shortlist had the largest estimated gain when it was chosen, and none is there twice.
+
+## Other rules
