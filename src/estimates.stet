@@ -1,0 +1,63 @@
+// Turns a count of the hashes below a cutoff into a number of visitors, with an error range.
+import ./sampling { Cutoff, keep_all }
+
+// With fewer samples than this, the error range can be wider than about 20% either way.
+const min_reliable_samples = 100
+
+// 95% of a normal distribution is within this many standard deviations of its mean.
+const deviations = 1.96
+
+pub type Quality = exact | reliable | unreliable
+
+// The true count is from `low` to `high` about 95% of the time. Those and `visitors` are whole
+// numbers. They're floats because an estimate can reach 2^64, which no Int or u64 holds.
+pub data Estimate { visitors: F64, low: F64, high: F64, samples: Size, quality: Quality }
+
+pub Estimate is Shown {
+  fn text(self) -> Text {
+    match @quality {
+      :exact => "exactly {@visitors}"
+      :reliable => "about {@visitors} ({@low} to {@high})"
+      :unreliable => "about {@visitors} ({@low} to {@high}, unreliable)"
+    }
+  }
+}
+
+pub fn from_samples(samples: Size, cutoff: Cutoff) -> Estimate {
+  claim result.samples == samples
+  claim (result.quality is :exact) == (cutoff == keep_all)
+  claim (result.quality is :unreliable) == (cutoff < keep_all and samples < 100)
+  claim if result.quality is :exact {
+    identical(
+      (result.visitors, result.low, result.high),
+      (F64(samples), F64(samples), F64(samples)),
+    )
+  }
+
+  seen = F64(samples)
+  if cutoff == keep_all {
+    return Estimate { visitors: seen, low: seen, high: seen, samples, quality: :exact }
+  }
+
+  // Each visitor is sampled with this chance, so the number of samples is binomial. Allowing half
+  // a sample more each way keeps the range honest when there are only a few.
+  rate = F64(u64(cutoff)) / F64(keep_all)
+  fewest = if samples == 0 { 0.0 } else { audience_at(seen - 0.5, -deviations, rate) }
+  most = audience_at(seen + 0.5, deviations, rate)
+  Estimate {
+    visitors: (seen / rate).round(),
+    low: max(fewest.floor(), seen),  // Each sample is a real visitor.
+    high: most.ceil(),
+    samples,
+    quality: if samples < min_reliable_samples { :unreliable } else { :reliable },
+  }
+}
+
+// The audience whose expected number of samples is `score` standard deviations above `seen`. It
+// solves n * rate - seen = score * sqrt(n * rate * (1 - rate)) for n. Unlike a margin around the
+// estimate, this doesn't shrink to nothing when there are no samples.
+fn audience_at(seen: F64, score: F64, rate: F64) -> F64 {
+  shift = score * (1.0 - rate).sqrt() / 2.0
+  root = shift + (shift * shift + seen).sqrt()
+  root * root / rate
+}

@@ -1,0 +1,46 @@
+fn shown(samples: Size, one_in: Int) -> Text { "{from_samples(samples, keep_all / one_in)}" }
+
+// The ranges were worked out separately, by bisection.
+test shown {
+  0, 1       => "exactly 0"
+  7, 1       => "exactly 7"
+  0, 1024    => "about 0 (0 to 4901, unreliable)"
+  1, 2       => "about 2 (1 to 9, unreliable)"
+  99, 16     => "about 1584 (1302 to 1926, unreliable)"
+  100, 16    => "about 1600 (1316 to 1943)"
+  4096, 1024 => "about 4194304 (4067361 to 4325192)"
+}
+
+test "an estimate is inside its range, and no less than its samples" (count: u32, highest: u64) {
+  cutoff = i128(highest) + 1
+  estimate = from_samples(count, cutoff)
+  expect F64(count) <= estimate.low <= estimate.visitors <= estimate.high
+  expect estimate.high.is_finite()
+}
+
+// The binomial chance that an audience leaves just this many samples.
+fn chance_of(samples: Int, audience: Int, rate: F64) -> F64 {
+  (n, k) = (F64(audience), F64(samples))
+  ways = (n + 1.0).ln_gamma() - (k + 1.0).ln_gamma() - (n - k + 1.0).ln_gamma()
+  (ways + k * rate.ln() + (n - k) * (-rate).log1p()).exp()
+}
+
+test "a range has the true count 95% of the time, even with very few samples" {
+  per_million = each(750_000, 500_000, 100_000, 10_000, 1_000, 10)
+  cutoff = keep_all * per_million / 1_000_000
+  rate = F64(per_million) / 1e6
+  var audience = 1
+  while F64(audience) * rate < 1000.0 {
+    var coverage = 0.0
+    for samples in 0..=min(audience, 1200) {
+      estimate = from_samples(samples, cutoff)
+      if estimate.low <= F64(audience) <= estimate.high {
+        coverage += chance_of(samples, audience, rate)
+      }
+    }
+
+    expect (coverage * 100.0).round() >= 95.0
+    if F64(audience) * rate > 200.0 { expect coverage < 0.98 }  // Nor is it needlessly wide.
+    audience += audience / 16 + 1
+  }
+}
