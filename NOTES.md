@@ -16,3 +16,5 @@
 7. Each campaign on a shortlist had the largest estimated gain when it was chosen, and none is there twice.
 
 ## Other rules
+- When a new hash doesn't fit, the cutoff falls by a quarter, as many times as it takes. So a sketch that isn't exact usually holds from three quarters of its capacity to all of it.
+- A new visitor who lowers the cutoff can lower the estimate too.
