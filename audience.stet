@@ -6,9 +6,11 @@ pub module
 import ./src/estimates
 import ./src/sampling
 import ./src/sketches
+import ./src/snapshots
 
 pub type Sketch = sketches.Sketch
 pub type Capacity = sketches.Capacity
+pub type Snapshot = snapshots.Snapshot
 pub type Cutoff = sampling.Cutoff
 pub type Estimate = estimates.Estimate
 pub type Quality = estimates.Quality

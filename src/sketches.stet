@@ -2,6 +2,7 @@
 import ./estimates { Estimate }
 import ./hash_table { HashTable }
 import ./sampling { Cutoff, hash_of, keep_all }
+import ./snapshots { Snapshot }
 
 // The most hashes that a sketch holds.
 pub type Capacity = Size where it >= 1
@@ -35,3 +36,10 @@ fn Sketch.add_hash(edit self, hash: u64) {
 
 // How many different visitors it has seen.
 pub fn Sketch.estimate(self) -> Estimate { estimates.from_samples(@hashes.size, @cutoff) }
+
+// Copies what the sketch holds now, to be combined with others. The sketch can go on counting.
+pub fn Sketch.snapshot(self) -> Snapshot {
+  claim result.cutoff == @cutoff
+
+  snapshots.from_sorted(@hashes.sorted(), @cutoff)
+}

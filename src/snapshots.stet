@@ -1,0 +1,60 @@
+// A sketch's contents in the form that's quickest to combine.
+import ./estimates { Estimate }
+import ./merges
+import ./sampling { Cutoff, keep_all }
+
+// A sample of an audience: its hashes that are below the cutoff, in ascending order.
+pub type Snapshot { pub readonly hashes: List<u64>, pub readonly cutoff: Cutoff }
+
+pub fn from_sorted(take hashes: List<u64>, cutoff: Cutoff) -> Snapshot {
+  require every i in 1..hashes.size { hashes[i - 1] < hashes[i] }
+  require every hash in hashes { hash < cutoff }
+
+  Snapshot { hashes, cutoff }
+}
+
+// How many visitors are in this audience.
+pub fn Snapshot.estimate(self) -> Estimate { estimates.from_samples(@hashes.size, @cutoff) }
+
+// The visitors who are in either audience.
+pub fn Snapshot.union(self, other: Snapshot) -> Snapshot {
+  claim result.cutoff == min(@cutoff, other.cutoff)
+
+  cutoff = min(@cutoff, other.cutoff)
+  Snapshot { hashes: merges.union(below(@hashes, cutoff), below(other.hashes, cutoff)), cutoff }
+}
+
+// The visitors who are in both audiences.
+pub fn Snapshot.intersection(self, other: Snapshot) -> Snapshot {
+  claim result.cutoff == min(@cutoff, other.cutoff)
+
+  // A hash that both hold is already below both cutoffs.
+  cutoff = min(@cutoff, other.cutoff)
+  Snapshot { hashes: merges.intersection(@hashes, other.hashes), cutoff }
+}
+
+// The visitors who are in this audience, and not in the other.
+pub fn Snapshot.difference(self, other: Snapshot) -> Snapshot {
+  claim result.cutoff == min(@cutoff, other.cutoff)
+
+  // Above its own cutoff, the other can't tell whom it missed.
+  cutoff = min(@cutoff, other.cutoff)
+  Snapshot { hashes: merges.difference(below(@hashes, cutoff), other.hashes), cutoff }
+}
+
+// The visitors who are in any of these audiences. On many, it's much faster than a chain of unions.
+pub fn Snapshot.union_of(audiences: [Snapshot]) -> Snapshot {
+  claim every audience in audiences { result.cutoff <= audience.cutoff }
+
+  var cutoff: Cutoff = keep_all, hashes = List<u64>()
+  for audience in audiences { cutoff = min(cutoff, audience.cutoff) }
+  for audience in audiences { hashes.extend(below(audience.hashes, cutoff)) }
+  hashes.sort()
+  hashes.dedup()
+  Snapshot { hashes, cutoff }
+}
+
+// The part of an ascending list that's below the cutoff.
+pub fn below(hashes: [u64], cutoff: Cutoff) -> [u64] {
+  hashes[..hashes.partition_point(hash => hash < cutoff)]
+}
