@@ -19,3 +19,4 @@
 - When a new hash doesn't fit, the cutoff falls by a quarter, as many times as it takes. So a sketch that isn't exact usually holds from three quarters of its capacity to all of it.
 - A new visitor who lowers the cutoff can lower the estimate too.
 - A combination is exact only if all of its inputs are. So intersecting an empty sketch with a sampled one gives an unreliable 0, and not an exact one.
+- A campaign's gain is its difference from the union of the earlier picks, at the lowest cutoff among those. A campaign that isn't picked doesn't affect any pick's figures.

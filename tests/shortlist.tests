@@ -1,0 +1,76 @@
+import audience { Pick, Snapshot, shortlist }
+import random
+import ./campaigns { Campaign, seen_by }
+
+// Measures every campaign in every round, by the public set operations.
+fn plain_shortlist(offered: [Snapshot], count: Int) -> List<Pick> {
+  var reached = seen_by(0, 0), picks = List<Pick>()
+  for _ in 0..count {
+    gains = offered.map(campaign => campaign.difference(reached).estimate())
+    best = gains.find_where(gain => gains.all(other => gain.visitors >= other.visitors)) else break
+    if gains[best].samples == 0 { break }
+    reached = reached.union(offered[best])
+    picks.push(Pick { campaign: best, gain: gains[best], reach: reached.estimate() })
+  }
+
+  picks
+}
+
+fn described(picks: [Pick]) -> List<Text> {
+  picks.map(pick => "{pick.campaign} adds {pick.gain}, for {pick.reach}")
+}
+
+test "a small campaign with new visitors beats a large one without them" {
+  offered = [seen_by(100, 1050), seen_by(0, 1000), seen_by(5000, 5200), seen_by(10, 900)]
+  expect described(shortlist(offered, 9)) == [
+    "1 adds exactly 1000, for exactly 1000",
+    "2 adds exactly 200, for exactly 1200",
+    "0 adds exactly 50, for exactly 1250",
+  ]
+
+  expect shortlist(offered, 2) == shortlist(offered, 1 << 50)[..2]
+}
+
+test "a tie goes to the earlier campaign" {
+  offered = [seen_by(100, 110), seen_by(0, 50), seen_by(0, 50), seen_by(30, 60)]
+  expect shortlist(offered, 4).map(pick => pick.campaign) == [1, 0, 3]
+}
+
+test "there may be nothing to pick" {
+  expect shortlist([], 3).is_empty()
+  expect shortlist([seen_by(0, 0)], 3).is_empty()
+  expect shortlist([seen_by(0, 10)], 0).is_empty()
+}
+
+test "a gain that grows when the cutoff falls is noticed" {
+  // Two visitors with the least hashes outweigh five with the greatest, once there's a cutoff.
+  two = Campaign { visits: [:least(0), :least(1)], capacity: 9 }
+  five = Campaign { visits: List.filled_by(5, n => :greatest(u8(n))), capacity: 9 }
+  offered = [seen_by(0, 1000, 10), five.snapshot().union(one_visitor()), two.snapshot()]
+  expect shortlist(offered, 2).map(pick => pick.campaign) == [0, 2]
+}
+
+fn one_visitor() -> Snapshot { Campaign { visits: [:least(9)], capacity: 1 }.snapshot() }
+
+test "a pick's gain is unreliable if few of its samples are new" {
+  picks = shortlist([seen_by(0, 100_000), seen_by(50_000, 101_000)], 2)
+  expect picks.map(pick => pick.gain.quality) == [:reliable, :unreliable]
+  expect picks.all(pick => pick.reach.quality is :reliable)
+}
+
+test "a shortlist agrees with the plain one" (all: [Campaign], count: u8) {
+  offered = all.map(campaign => campaign.snapshot())
+  picks = shortlist(offered, count)
+  expect picks == plain_shortlist(offered, count)
+  expect Set.of(picks.map(pick => pick.campaign)).size == picks.size
+}
+
+test "it agrees on many overlapping campaigns with different cutoffs" (seed: Int) {
+  var rng = random.new(seed), offered = List<Snapshot>()
+  for _ in 0..20 {
+    first = rng.below(1000)
+    offered.push(seen_by(first, first + rng.below(300), rng.below(150) + 1))
+  }
+
+  expect shortlist(offered, 20) == plain_shortlist(offered, 20)
+}
