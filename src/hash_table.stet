@@ -1,46 +1,72 @@
-// A set of hashes in one flat list, with linear probing. It allocates only when it's made.
+// A set of hashes in one flat list. It allocates only when it's made.
+//
+// The slots come in buckets of eight, which are searched whole, without a branch for each slot. A
+// hash goes in the bucket that its low bits choose (a cutoff makes the high ones zero), or if
+// that's full, in the next that isn't.
+import sorted/numbers
 import ./sampling { Cutoff, keep_all }
 
 // Marks an empty slot. It's also one visitor's hash, which is kept in `has_marker` instead.
 const empty: u64 = 0xffff_ffff_ffff_ffff
+const width = 8
+
+// Its hashes come first, and then its empty slots.
+type Bucket = [u64; width]
 
 // At least half of the slots are always empty, so probes are short, and always end.
 pub type HashTable {
-  slots: List<u64>,
+  buckets: List<Bucket>,
   has_marker: Bool = false,
   pub readonly capacity: Size,
   pub readonly size: Size = 0,
-} where slots.size >= 2
+} where buckets.size >= 1
 
 pub fn HashTable.new(capacity: Size) -> HashTable {
-  var slot_count = 2
-  while slot_count < 2 * capacity { slot_count *= 2 }
-  HashTable { slots: List.filled(slot_count, empty), capacity }
+  var count = 1
+  while count * width < 2 * capacity { count *= 2 }
+  HashTable { buckets: List.filled(count, [empty; width]), capacity }
 }
 
-// Returns the slot that has this hash, or else the empty one where it belongs. The low bits choose
-// where to start, since a cutoff makes the high ones zero.
-inline fn probe(slots: [u64], hash: u64) -> Int {
-  require slots.size >= 2
+inline fn is_full(bucket: Bucket) -> Bool { bucket[width - 1] != empty }
 
-  mask = slots.size - 1
+inline fn holds(bucket: Bucket, hash: u64) -> Bool {
+  var found = false
+  for k in 0..width { found |= bucket[k] == hash }
+  found
+}
+
+inline fn used_slots(bucket: Bucket) -> Int {
+  var used = 0
+  for k in 0..width { used += Int(bucket[k] != empty) }
+  used
+}
+
+inline fn put(edit bucket: Bucket, hash: u64) { bucket[used_slots(bucket)] = hash }
+
+// Returns the bucket that has this hash, or else the one where it belongs, and whether it's there.
+inline fn probe(buckets: [Bucket], hash: u64) -> (Int, Bool) {
+  require buckets.size >= 1
+
+  mask = buckets.size - 1
   var at = Int(hash & u64(mask))
-  while slots[at] != hash and slots[at] != empty { at = (at + 1) & mask }
-  at
+  loop {
+    is_held = holds(buckets[at], hash)
+    if not is_full(buckets[at]) or is_held { return (at, is_held) }
+    at = (at + 1) & mask
+  }
 }
 
-pub fn HashTable.has(self, hash: u64) -> Bool {
-  if hash == empty { @has_marker } else { @slots[probe(@slots, hash)] == hash }
+pub inline fn HashTable.has(self, hash: u64) -> Bool {
+  if hash == empty { @has_marker } else { probe(@buckets, hash).1 }
 }
 
 // Returns false, and changes nothing, if the hash is new and there's no room for it.
-pub fn HashTable.try_add(edit self, hash: u64) -> Bool {
-  at = probe(@slots, hash)
-  is_held = if hash == empty { @has_marker } else { @slots[at] == hash }
+pub inline fn HashTable.try_add(edit self, hash: u64) -> Bool {
+  (at, is_held) = if hash == empty { (0, @has_marker) } else { probe(@buckets, hash) }
   if is_held { return true }
   if @size >= @capacity { return false }
 
-  if hash == empty { @has_marker = true } else { @slots[at] = hash }
+  if hash == empty { @has_marker = true } else { put(edit @buckets[at], hash) }
   @size += 1
   true
 }
@@ -49,35 +75,60 @@ pub fn HashTable.try_add(edit self, hash: u64) -> Bool {
 pub fn HashTable.keep_below(edit self, cutoff: Cutoff) {
   if cutoff == keep_all { return }
   @has_marker = false
-
-  // No probe crosses an empty slot. So if we start from one, and put the hashes back in order, each
-  // lands at or before its old slot, having passed only hashes that are already settled.
-  start = @slots.find(empty) else panic("half of the slots are empty")
-  end = @slots.size
-  kept = resettle(edit @slots, start, end, u64(cutoff))
-  @size = kept + resettle(edit @slots, 0, start, u64(cutoff))
+  @size = rebuild(edit @buckets, u64(cutoff))
 }
 
-// Empties a range of slots, puts back the hashes that are below the cutoff, and counts those.
-fn resettle(edit slots: [u64], from: Size, to: Size, cutoff: u64) -> Size {
-  require slots.size >= 2, to <= slots.size
+// Returns how many hashes are left.
+simd fn rebuild(edit buckets: [Bucket], cutoff: u64) -> Size {
+  require buckets.size >= 1
 
-  var kept = 0
-  for at in from..to {
-    hash = replace(edit slots[at], empty)
-    if hash < cutoff {
-      slots[probe(slots, hash)] = hash
-      kept += 1
+  // No probe passes a bucket that has room. So if we start just after one, and put the hashes back
+  // in order, each lands at or before its old bucket, having passed only those that are settled.
+  last = buckets.find_where(bucket => not is_full(bucket)) else panic("half the slots are empty")
+  var kept = 0, may_hold_overflow = false
+  for step in 1..=buckets.size {
+    at = (last + step) & (buckets.size - 1)
+    hashes = replace(edit buckets[at], [empty; width])
+    if may_hold_overflow {
+      for hash in hashes {
+        if hash >= cutoff { continue }
+        (home, _) = probe(buckets, hash)
+        put(edit buckets[home], hash)
+        kept += 1
+      }
+    } else {
+      kept += copy_below(hashes, cutoff, edit buckets[at])
     }
+
+    may_hold_overflow = is_full(hashes)
   }
 
   kept
 }
 
+// Fills an empty bucket with the hashes that are below the cutoff, and counts them.
+inline fn copy_below(hashes: Bucket, cutoff: u64, edit bucket: Bucket) -> Int {
+  var used = 0
+  for k in 0..width {
+    bucket[used] = hashes[k]
+    used += Int(hashes[k] < cutoff)
+  }
+
+  if used < width { bucket[used] = empty }
+  used
+}
+
 // The hashes in ascending order.
 pub fn HashTable.sorted(self) -> List<u64> {
-  var hashes = @slots.filter(hash => hash != empty)
-  hashes.sort()
+  // Each bucket is copied whole, and the next one overwrites its empty slots.
+  var hashes = List.filled(@size + width, empty), size = 0
+  for bucket in @buckets {
+    hashes[size..size + width].copy_from(bucket)
+    size += used_slots(bucket)
+  }
+
+  hashes.truncate(size)
+  numbers.sort_u64s(edit hashes)
   if @has_marker { hashes.push(empty) }
   hashes
 }

@@ -31,7 +31,7 @@ fn add_to_both(edit hashes: HashTable, edit model: List<u64>, hash: u64) {
 test "a long run that wraps around the table's end survives a rebuild" (seed: Int) {
   var rng = random.new(seed), hashes = HashTable.new(256)
 
-  // Each of these belongs in one of the last four of the 512 slots.
+  // Each of these belongs in one of the last four of the 64 buckets.
   var crowd = List.filled_by(256, i => u64(i * 512 + 508 + rng.below(4)))
   rng.shuffle(edit crowd)
   for hash in crowd { expect hashes.try_add(hash) }
@@ -40,4 +40,21 @@ test "a long run that wraps around the table's end survives a rebuild" (seed: In
   hashes.keep_below(kept * 512)
   expect hashes.size == kept and hashes.sorted() == crowd.sorted()[..kept]
   expect crowd.all(hash => hashes.has(hash) == (hash < u64(kept * 512)))
+}
+
+test "a table whose buckets overflow can be rebuilt and refilled many times" (seed: Int) {
+  var rng = random.new(seed), hashes = HashTable.new(32), model = List<u64>()
+  for _ in 0..10 {
+    // Each round's hashes belong in three of the eight buckets, or fewer.
+    homes = List.filled_by(3, _ => rng.below(8))
+    for _ in 0..40 {
+      add_to_both(edit hashes, edit model, u64(rng.below(100) * 8 + homes[rng.below(3)]))
+    }
+
+    cutoff = i128(rng.between(1, 800))
+    hashes.keep_below(cutoff)
+    model.retain(hash => hash < cutoff)
+    expect hashes.sorted() == model.sorted() and hashes.size == model.size
+    expect model.all(hash => hashes.has(hash))
+  }
 }

@@ -20,7 +20,7 @@ fn Reached.new(campaigns: [Snapshot], count: Size) -> Reached {
   Reached { hashes: HashTable.new(sizes.last_items(count).sum()), cutoff: keep_all }
 }
 
-fn Reached.gain_from(self, campaign: Snapshot) -> Estimate {
+simd fn Reached.gain_from(self, campaign: Snapshot) -> Estimate {
   cutoff = min(@cutoff, campaign.cutoff)
   samples = below(campaign.hashes, cutoff).count(hash => not @hashes.has(hash))
   estimates.from_samples(samples, cutoff)

@@ -1,4 +1,5 @@
 // A sketch's contents in the form that's quickest to combine.
+import sorted/numbers
 import ./estimates { Estimate }
 import ./merges
 import ./sampling { Cutoff, keep_all }
@@ -49,7 +50,7 @@ pub fn Snapshot.union_of(audiences: [Snapshot]) -> Snapshot {
   var cutoff: Cutoff = keep_all, hashes = List<u64>()
   for audience in audiences { cutoff = min(cutoff, audience.cutoff) }
   for audience in audiences { hashes.extend(below(audience.hashes, cutoff)) }
-  hashes.sort()
+  numbers.sort_u64s(edit hashes)
   hashes.dedup()
   Snapshot { hashes, cutoff }
 }
