@@ -9,6 +9,12 @@ fn one_at_a_time(visitors: [u64]) -> Sketch {
   sketch
 }
 
+fn all_at_once(visitors: [u64]) -> Sketch {
+  var sketch = Sketch.new()
+  sketch.add_all(visitors)
+  sketch
+}
+
 // Visits by people who are drawn at random from `first..first + people`.
 fn visits(edit rng: random.Rng, count: Size, first: Int, people: Int) -> List<u64> {
   List.filled_by(count, _ => u64(first + rng.below(people)))
@@ -38,6 +44,7 @@ fn main() {
   report = timing.run(timing.Options { rounds: 10 }, (edit bench) => {
     for (name, stream) in streams {
       bench.time("add, {name}", stream, visitors => one_at_a_time(visitors).estimate())
+      bench.time("add_all, {name}", stream, visitors => all_at_once(visitors).estimate())
     }
 
     bench.time("snapshot", sketches, sketch => sketch.snapshot().hashes)

@@ -43,21 +43,27 @@ inline fn used_slots(bucket: Bucket) -> Int {
 
 inline fn put(edit bucket: Bucket, hash: u64) { bucket[used_slots(bucket)] = hash }
 
+// The first bucket to try. The number of buckets is a power of two.
+inline fn home_of(hash: u64, count: Size) -> Int { Int(hash & u64(count - 1)) }
+
 // Returns the bucket that has this hash, or else the one where it belongs, and whether it's there.
 inline fn probe(buckets: [Bucket], hash: u64) -> (Int, Bool) {
   require buckets.size >= 1
 
-  mask = buckets.size - 1
-  var at = Int(hash & u64(mask))
+  var at = home_of(hash, buckets.size)
   loop {
-    is_held = holds(buckets[at], hash)
-    if not is_full(buckets[at]) or is_held { return (at, is_held) }
-    at = (at + 1) & mask
+    if holds(buckets[at], hash) { return (at, true) }
+    if not is_full(buckets[at]) { return (at, false) }
+    at = (at + 1) & (buckets.size - 1)
   }
 }
 
 pub inline fn HashTable.has(self, hash: u64) -> Bool {
-  if hash == empty { @has_marker } else { probe(@buckets, hash).1 }
+  if hash == empty { return @has_marker }
+
+  // A bucket is seldom full, so this is easier to predict than a probe's branch on the answer.
+  bucket = @buckets[home_of(hash, @buckets.size)]
+  if is_full(bucket) { probe(@buckets, hash).1 } else { holds(bucket, hash) }
 }
 
 // Returns false, and changes nothing, if the hash is new and there's no room for it.
@@ -92,8 +98,8 @@ simd fn rebuild(edit buckets: [Bucket], cutoff: u64) -> Size {
     if may_hold_overflow {
       for hash in hashes {
         if hash >= cutoff { continue }
-        (home, _) = probe(buckets, hash)
-        put(edit buckets[home], hash)
+        (target, _) = probe(buckets, hash)
+        put(edit buckets[target], hash)
         kept += 1
       }
     } else {

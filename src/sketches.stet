@@ -1,8 +1,12 @@
 // Counts one campaign's visitors in a fixed amount of memory.
+import masks
 import ./estimates { Estimate }
 import ./hash_table { HashTable }
 import ./sampling { Cutoff, hash_of, keep_all }
 import ./snapshots { Snapshot }
+
+// How many visitors `add_all` hashes together, which is one for each bit of a mask.
+const block = 64
 
 // The most hashes that a sketch holds.
 pub type Capacity = Size where it >= 1
@@ -26,7 +30,29 @@ pub fn Sketch.add(edit self, visitor: u64) {
   @add_hash(hash_of(visitor))
 }
 
-fn Sketch.add_hash(edit self, hash: u64) {
+// Records many visits. It has the same effect as calling `add` on each, and is faster.
+pub simd fn Sketch.add_all(edit self, visitors: [u64]) {
+  claim never allocates
+  claim @cutoff <= old @cutoff
+
+  // Most of a large audience is above the cutoff, so whole blocks are hashed and ruled out at once.
+  var hashes = [u64(0); block], at = 0
+  while at + block <= visitors.size {
+    for k in 0..block { hashes[k] = hash_of(visitors[at + k]) }
+    highest = u64(@cutoff - 1)
+    var sampled = masks.bitmask_x64(k => hashes[k] <= highest)
+    while sampled != 0 {
+      @add_hash(hashes[masks.first_set_bit(sampled)])
+      sampled = masks.clear_first_set_bit(sampled)
+    }
+
+    at += block
+  }
+
+  for visitor in visitors[at..] { @add(visitor) }
+}
+
+inline fn Sketch.add_hash(edit self, hash: u64) {
   // A lower cutoff may free no slot, or may rule out the new hash itself.
   while hash < @cutoff and not @hashes.try_add(hash) {
     @cutoff = sampling.lowered(@cutoff)

@@ -52,3 +52,21 @@ test "the smallest hashes of all take the cutoff down to 1, and no further" {
   expect sketch.sample() == Sample { hashes: [0], cutoff: 1 }
   expect sketch.estimate().quality is :unreliable
 }
+
+test "batches agree with the model" (capacity: SmallCapacity, visits: [Visit], others: u8) {
+  // The generated visits come first and last, to be both in a whole block and in what's left over.
+  chosen = visits.map(visit => visitor_with_hash(visit.hash()))
+  visitors = chosen + List.filled_by(others, i => u64(i)) + chosen
+  var sketch = Sketch.new(capacity)
+  for _ in 0..2 {
+    sketch.add_all(visitors)
+    expect sketch.sample() == plain.sample(visitors.map(visitor => hash_of(visitor)), capacity)
+  }
+}
+
+test "a batch of any size loses nobody, not even the visitor with the greatest hash" {
+  size = each(0..200)
+  var sketch = Sketch.new(200)
+  sketch.add_all(List.filled_by(size, i => visitor_with_hash(u64.max_value() - u64(i))))
+  expect "{sketch.estimate()}" == "exactly {size}"
+}
