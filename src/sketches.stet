@@ -26,6 +26,10 @@ pub fn Sketch.new(capacity: Capacity = 4096) -> Sketch {
 pub fn Sketch.add(edit self, visitor: u64) {
   claim never allocates
   claim @cutoff <= old @cutoff
+  claim if old @hashes.size < old @hashes.capacity { @cutoff == old @cutoff }
+  claim if hash_of(visitor) >= old @cutoff or (old @hashes).has(hash_of(visitor)) {
+    identical(self, old self)
+  }
 
   @add_hash(hash_of(visitor))
 }
@@ -61,7 +65,12 @@ inline fn Sketch.add_hash(edit self, hash: u64) {
 }
 
 // How many different visitors it has seen.
-pub fn Sketch.estimate(self) -> Estimate { estimates.from_samples(@hashes.size, @cutoff) }
+pub fn Sketch.estimate(self) -> Estimate {
+  claim result.samples == @hashes.size
+  claim (result.quality is :exact) == (@cutoff == keep_all)
+
+  estimates.from_samples(@hashes.size, @cutoff)
+}
 
 // Copies what the sketch holds now, to be combined with others. The sketch can go on counting.
 pub fn Sketch.snapshot(self) -> Snapshot {

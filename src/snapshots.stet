@@ -17,7 +17,12 @@ pub fn from_sorted(take hashes: List<u64>, cutoff: Cutoff) -> Snapshot {
 }
 
 // How many visitors are in this audience.
-pub fn Snapshot.estimate(self) -> Estimate { estimates.from_samples(@hashes.size, @cutoff) }
+pub fn Snapshot.estimate(self) -> Estimate {
+  claim result.samples == @hashes.size
+  claim (result.quality is :exact) == (@cutoff == keep_all)
+
+  estimates.from_samples(@hashes.size, @cutoff)
+}
 
 // The visitors who are in either audience.
 pub fn Snapshot.union(self, other: Snapshot) -> Snapshot {
