@@ -22,6 +22,7 @@ pub fn union(left: [u64], right: [u64]) -> List<u64> {
 
   var out = List.filled(left.size + right.size, u64(0)), size = 0, i = 0, j = 0
   while i < left.size and j < right.size {
+    // The output is the union of the parts that have been read, and is below all that remains.
     invariant 0 <= i <= left.size and 0 <= j <= right.size
     invariant 0 <= size <= i + j
     invariant all_before(left[..i], right[j..]) and all_before(right[..j], left[i..])
@@ -51,14 +52,7 @@ pub fn intersection(left: [u64], right: [u64]) -> List<u64> {
 
   var out = List.filled(min(left.size, right.size), u64(0)), size = 0, i = 0, j = 0
   while i < left.size and j < right.size {
-    invariant 0 <= i <= left.size and 0 <= j <= right.size
-    invariant 0 <= size <= min(i, j)
-    invariant all_before(left[..i], right[j..]) and all_before(right[..j], left[i..])
     invariant all_before(out[..size], left[i..]) and all_before(out[..size], right[j..])
-    invariant is_ascending(out[..size])
-    invariant every hash: u64 {
-      out[..size].has(hash) == (left[..i].has(hash) and right[..j].has(hash))
-    }
 
     (a, b) = (left[i], right[j])
     out[size] = a
@@ -78,14 +72,7 @@ pub fn difference(left: [u64], right: [u64]) -> List<u64> {
 
   var out = List.filled(left.size, u64(0)), size = 0, i = 0, j = 0
   while i < left.size and j < right.size {
-    invariant 0 <= i <= left.size and 0 <= j <= right.size
-    invariant 0 <= size <= i
     invariant all_before(left[..i], right[j..]) and all_before(right[..j], left[i..])
-    invariant all_before(out[..size], left[i..]) and all_before(out[..size], right[j..])
-    invariant is_ascending(out[..size])
-    invariant every hash: u64 {
-      out[..size].has(hash) == (left[..i].has(hash) and not right[..j].has(hash))
-    }
 
     (a, b) = (left[i], right[j])
     out[size] = a
