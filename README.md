@@ -1,3 +1,83 @@
 # audience
 
-A theta sketch that estimates how campaign audiences overlap, and which campaign adds the most new reach.
+Estimates how many visitors saw one campaign but missed another, and which campaign adds the most new reach, without keeping every visitor's number.
+
+It's a theta sketch. Each visitor's number is hashed, and only the hashes below a cutoff are stored, in one flat table (64 KB by default). When the table fills, the cutoff is lowered and the table is rebuilt in place. Counts are exact until then.
+
+## Using it
+In your program's folder, with DIR for this one:
+
+    stet add DIR agency/audience
+
+```stet
+import agency/audience { Sketch }
+
+fn main() {
+  var video = Sketch.new(), search = Sketch.new()
+  for visitor in 0..80_000 { video.add(u64(visitor)) }
+  for visitor in 50_000..100_000 { search.add(u64(visitor)) }
+
+  campaigns = [video.snapshot(), search.snapshot()]
+  Console.print("video only: {campaigns[0].difference(campaigns[1]).estimate()}")
+  for pick in audience.shortlist(campaigns, 2) {
+    Console.print("campaign {pick.campaign} adds {pick.gain}")
+  }
+}
+```
+```text
+video only: about 48704 (46675 to 50820)
+campaign 0 adds about 79152 (76557 to 81834)
+campaign 1 adds about 19486 (18214 to 20846)
+```
+demo/main.stet is a longer example, which `stet build demo/main.stet -o tmp/demo` builds.
+
+| Call | What it does |
+|-|-|
+| `Sketch.new(capacity = 4096)` | Makes a sketch that holds up to that many hashes. |
+| `sketch.add(visitor)`, `add_all(visitors)` | Records visits. A visitor is any u64. |
+| `sketch.snapshot()` | Copies its hashes into a `Snapshot`, the sorted form that can be combined. |
+| `a.union(b)`, `a.intersection(b)`, `a.difference(b)` | Combines two snapshots into another, at the lower of their cutoffs. |
+| `Snapshot.union_of(snapshots)` | The union of many. |
+| `sketch.estimate()`, `snapshot.estimate()` | Returns an `Estimate`. |
+| `audience.shortlist(snapshots, count)` | Picks up to `count` campaigns, each time the one with the largest estimated gain, or the earliest of those that tie. It stops when none is estimated to add anyone. Each `Pick` has the `campaign`'s position, its `gain`, and the `reach` so far. |
+
+## Reading an estimate
+An `Estimate` has `visitors`, a 95% range from `low` to `high`, the number of `samples` (hashes) behind it, and a `quality`:
+
+| Quality | Meaning |
+|-|-|
+| `:exact` | No sketch behind it has discarded a hash. |
+| `:reliable` | It has at least 100 samples. |
+| `:unreliable` | It has fewer. Go by its range, or use larger sketches. |
+
+- A default sketch's range is about 3.3% either way, and four times the capacity halves that. A thin overlap has fewer samples, and a wider range.
+- About one range in 20 misses the true count. In the demo, the video's does, narrowly.
+- Among many campaigns with nearly equal gains, a shortlist picks the one that was overestimated most, so its figures lean high. Picking one at a time may also miss the best set.
+- The hash is fixed and can be undone. So a sketch doesn't hide who its sampled visitors are, and someone who chooses visitor numbers could skew it or slow it down.
+
+## Speed
+From bench/main.stet, with default sketches, on one core of an AMD EPYC:
+
+| Job | AVX-512 | AVX2 |
+|-|-|-|
+| `add`, 10 million visitors | 15 ms | 15 ms |
+| `add_all`, 10 million visitors | 3.5 ms | 10 ms |
+| A snapshot | 12 µs | 31 µs |
+| A union, an intersection or a difference | 11 µs | 11 µs |
+| A shortlist of 50 from 1,000 campaigns | 21 ms | 29 ms |
+
+## What's proved and what's tested
+Proved, for calls that return:
+- A combination has the lowest cutoff among its inputs. Below that, it holds exactly the union, intersection or difference of their hashes, each once.
+- A sketch's or a snapshot's estimate is marked exact just when its cutoff hasn't been lowered.
+- Given a number of samples and a cutoff, an exact estimate is that number with no margin, and any other is marked unreliable just when there are fewer than 100.
+- Adding visitors never allocates or raises the cutoff. `add` lowers it only when the table's count has reached its capacity, and changes nothing if the visitor's hash is found in the table or isn't below the cutoff.
+
+Checked on every call of `snapshot`: its hashes are in order, have no repeats, and are below the cutoff.
+
+Only tested, mostly against slow, plain versions:
+- No two visitors share a hash, and the table keeps, counts and finds every hash below the cutoff, through any number of rebuilds. Exact counts depend on that, and so does a repeat visit changing nothing.
+- `add_all` has the same effect as `add`.
+- Estimates are unbiased, and their ranges hold the true count about 95% of the time or more.
+- A shortlist picks the largest estimated gain each time, and no campaign twice.
+- Calls finish and don't panic.

@@ -34,7 +34,7 @@ pub fn Sketch.add(edit self, visitor: u64) {
   @add_hash(hash_of(visitor))
 }
 
-// Records many visits. It has the same effect as calling `add` on each, and is faster.
+// Has the same effect as calling `add` on each visitor, and is faster on a large audience.
 pub simd fn Sketch.add_all(edit self, visitors: [u64]) {
   claim never allocates
   claim @cutoff <= old @cutoff
