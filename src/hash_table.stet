@@ -2,16 +2,15 @@
 //
 // The slots come in buckets of eight, which are searched whole, without a branch for each slot. A
 // hash goes in the bucket that its low bits choose (a cutoff makes the high ones zero), or if
-// that's full, in the next that isn't.
-import sorted/numbers
+// that's full, in the next that isn't. It can be in any slot of its bucket.
+import cpu/simd512
+import ./rows { Mask, Row, lanes_where, width }
 import ./sampling { Cutoff, keep_all }
 
 // Marks an empty slot. It's also one visitor's hash, which is kept in `has_marker` instead.
 const empty: u64 = 0xffff_ffff_ffff_ffff
-const width = 8
 
-// Its hashes come first, and then its empty slots.
-type Bucket = [u64; width]
+type Bucket = Row
 
 // At least half of the slots are always empty, so probes are short, and always end.
 pub type HashTable {
@@ -27,54 +26,70 @@ pub fn HashTable.new(capacity: Size) -> HashTable {
   HashTable { buckets: List.filled(count, [empty; width]), capacity }
 }
 
-inline fn is_full(bucket: Bucket) -> Bool { bucket[width - 1] != empty }
+inline fn slots_with(bucket: Bucket, hash: u64) -> Mask { lanes_where(k => bucket[k] == hash) }
 
-inline fn holds(bucket: Bucket, hash: u64) -> Bool {
-  var found = false
-  for k in 0..width { found |= bucket[k] == hash }
-  found
-}
-
-inline fn used_slots(bucket: Bucket) -> Int {
-  var used = 0
-  for k in 0..width { used += Int(bucket[k] != empty) }
-  used
-}
-
-inline fn put(edit bucket: Bucket, hash: u64) { bucket[used_slots(bucket)] = hash }
+inline fn is_full(bucket: Bucket) -> Bool { slots_with(bucket, empty) == 0 }
 
 // The first bucket to try. The number of buckets is a power of two.
 inline fn home_of(hash: u64, count: Size) -> Int { Int(hash & u64(count - 1)) }
 
-// Returns the bucket that has this hash, or else the one where it belongs, and whether it's there.
-inline fn probe(buckets: [Bucket], hash: u64) -> (Int, Bool) {
+// The slot that holds a hash, or else an empty one where it belongs.
+type Place { bucket: Int, slot: Int, is_held: Bool }
+
+// Whether a hash is held can't be predicted, so the only branch is for a full bucket without it.
+inline fn probe(buckets: [Bucket], hash: u64) -> Place {
   require buckets.size >= 1
 
   var at = home_of(hash, buckets.size)
   loop {
-    if holds(buckets[at], hash) { return (at, true) }
-    if not is_full(buckets[at]) { return (at, false) }
+    (held, free) = (slots_with(buckets[at], hash), slots_with(buckets[at], empty))
+    slots = if held != 0 { held } else { free }
+    if slots != 0 {
+      return Place { bucket: at, slot: slots.trailing_zeros(), is_held: held != 0 }
+    }
+
     at = (at + 1) & (buckets.size - 1)
   }
 }
 
 pub inline fn HashTable.has(self, hash: u64) -> Bool {
-  if hash == empty { return @has_marker }
-
-  // A bucket is seldom full, so this is easier to predict than a probe's branch on the answer.
-  bucket = @buckets[home_of(hash, @buckets.size)]
-  if is_full(bucket) { probe(@buckets, hash).1 } else { holds(bucket, hash) }
+  if hash == empty { @has_marker } else { probe(@buckets, hash).is_held }
 }
 
-// Returns false, and changes nothing, if the hash is new and there's no room for it.
-pub inline fn HashTable.try_add(edit self, hash: u64) -> Bool {
-  (at, is_held) = if hash == empty { (0, @has_marker) } else { probe(@buckets, hash) }
-  if is_held { return true }
-  if @size >= @capacity { return false }
+// Adds hashes in order, and stops before a new one that there's no room for. Returns how many of
+// them it got through.
+pub simd fn HashTable.add_while_room(edit self, hashes: [u64]) -> Size {
+  claim result <= hashes.size
 
-  if hash == empty { @has_marker = true } else { put(edit @buckets[at], hash) }
-  @size += 1
-  true
+  simd512.enable()
+  edit buckets = @buckets[..]
+
+  // Asking for all the buckets first lets the waits for memory overlap.
+  for hash in hashes { buckets[home_of(hash, buckets.size)].prefetch(0) }
+
+  var room = @capacity - @size, done = 0
+  while done < hashes.size {
+    hash = hashes[done]
+    if hash == empty {
+      if not @has_marker and room == 0 { break }
+      room -= Int(not @has_marker)
+      @has_marker = true
+    } else {
+      // A hash that's already held is stored over itself, which takes less time than a branch.
+      place = probe(buckets, hash)
+      if room < Int(not place.is_held) { break }
+      room -= Int(not place.is_held)
+      edit bucket = buckets[place.bucket]
+      for k in 0..width {
+        bucket[k] = if k == place.slot { hash } else { bucket[k] }
+      }
+    }
+
+    done += 1
+  }
+
+  @size = @capacity - room
+  done
 }
 
 // Discards the hashes that aren't below the cutoff, and closes the gaps in place.
@@ -88,22 +103,23 @@ pub fn HashTable.keep_below(edit self, cutoff: Cutoff) {
 simd fn rebuild(edit buckets: [Bucket], cutoff: u64) -> Size {
   require buckets.size >= 1
 
+  simd512.enable()
+
   // No probe passes a bucket that has room. So if we start just after one, and put the hashes back
   // in order, each lands at or before its old bucket, having passed only those that are settled.
   last = buckets.find_where(bucket => not is_full(bucket)) else panic("half the slots are empty")
   var kept = 0, may_hold_overflow = false
   for step in 1..=buckets.size {
     at = (last + step) & (buckets.size - 1)
-    hashes = replace(edit buckets[at], [empty; width])
+    hashes = rows.load(buckets[at], 0)
+    kept += lanes_where(k => hashes[k] < cutoff).count_ones()
     if may_hold_overflow {
-      for hash in hashes {
-        if hash >= cutoff { continue }
-        (target, _) = probe(buckets, hash)
-        put(edit buckets[target], hash)
-        kept += 1
-      }
+      buckets[at] = [empty; width]
+      put_back(edit buckets, hashes, cutoff)
     } else {
-      kept += copy_below(hashes, cutoff, edit buckets[at])
+      for k in 0..width {
+        buckets[at][k] = if hashes[k] < cutoff { hashes[k] } else { empty }
+      }
     }
 
     may_hold_overflow = is_full(hashes)
@@ -112,29 +128,24 @@ simd fn rebuild(edit buckets: [Bucket], cutoff: u64) -> Size {
   kept
 }
 
-// Fills an empty bucket with the hashes that are below the cutoff, and counts them.
-inline fn copy_below(hashes: Bucket, cutoff: u64, edit bucket: Bucket) -> Int {
-  var used = 0
-  for k in 0..width {
-    bucket[used] = hashes[k]
-    used += Int(hashes[k] < cutoff)
+inline fn put_back(edit buckets: [Bucket], hashes: Row, cutoff: u64) {
+  var kept = [empty; width]
+  count = rows.pack(edit kept, 0, hashes, lanes_where(k => hashes[k] < cutoff))
+  for hash in kept[..count] {
+    place = probe(buckets, hash)
+    buckets[place.bucket][place.slot] = hash
   }
-
-  if used < width { bucket[used] = empty }
-  used
 }
 
-// The hashes in ascending order.
-pub fn HashTable.sorted(self) -> List<u64> {
-  // Each bucket is copied whole, and the next one overwrites its empty slots.
-  var hashes = List.filled(@size + width, empty), size = 0
+// The hashes, in no order, in a list that has space for `spare` more.
+pub simd fn HashTable.list(self, spare: Size = 0) -> List<u64> {
+  simd512.enable()
+  var hashes = List.filled(@size + max(spare, width), empty), size = 0
   for bucket in @buckets {
-    hashes[size..size + width].copy_from(bucket)
-    size += used_slots(bucket)
+    size = rows.pack(edit hashes, size, rows.load(bucket, 0), ~slots_with(bucket, empty))
   }
 
   hashes.truncate(size)
-  numbers.sort_u64s(edit hashes)
   if @has_marker { hashes.push(empty) }
   hashes
 }

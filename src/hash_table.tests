@@ -17,10 +17,12 @@ test "a table agrees with a plain list" (capacity: SmallCapacity, steps: List<St
       :keep_everything => hashes.keep_below(keep_all)
     }
 
-    expect hashes.sorted() == model.sorted() and hashes.size == model.size
+    expect hashes.list().sorted() == model.sorted() and hashes.size == model.size
     expect model.all(hash => hashes.has(hash))
   }
 }
+
+fn HashTable.try_add(edit self, hash: u64) -> Bool { @add_while_room([hash]) == 1 }
 
 fn add_to_both(edit hashes: HashTable, edit model: List<u64>, hash: u64) {
   expect hashes.has(hash) == model.has(hash)
@@ -38,7 +40,7 @@ test "a long run that wraps around the table's end survives a rebuild" (seed: In
 
   kept = rng.below(256) + 1
   hashes.keep_below(kept * 512)
-  expect hashes.size == kept and hashes.sorted() == crowd.sorted()[..kept]
+  expect hashes.size == kept and hashes.list().sorted() == crowd.sorted()[..kept]
   expect crowd.all(hash => hashes.has(hash) == (hash < u64(kept * 512)))
 }
 
@@ -54,7 +56,13 @@ test "a table whose buckets overflow can be rebuilt and refilled many times" (se
     cutoff = i128(rng.between(1, 800))
     hashes.keep_below(cutoff)
     model.retain(hash => hash < cutoff)
-    expect hashes.sorted() == model.sorted() and hashes.size == model.size
+    expect hashes.list().sorted() == model.sorted() and hashes.size == model.size
     expect model.all(hash => hashes.has(hash))
   }
+}
+
+test "a run of hashes stops at the first new one that doesn't fit" {
+  var hashes = HashTable.new(3)
+  expect hashes.add_while_room([5, empty, 5, 6, empty, 6, 7, 5]) == 6
+  expect hashes.list().sorted() == [5, 6, empty] and hashes.size == 3
 }

@@ -32,8 +32,9 @@ fn Reached.add(edit self, campaign: Snapshot) {
     @hashes.keep_below(@cutoff)
   }
 
-  for hash in below(campaign.hashes, @cutoff) {
-    if not @hashes.try_add(hash) { panic("the table has room for the largest campaigns") }
+  hashes = below(campaign.hashes, @cutoff)
+  if @hashes.add_while_room(hashes) < hashes.size {
+    panic("the table has room for the largest campaigns")
   }
 }
 

@@ -1,6 +1,7 @@
+import random
 import ./plain { Sample, SmallCapacity, Visit, visitor_with_hash }
 
-fn Sketch.sample(self) -> Sample { Sample { hashes: @hashes.sorted(), cutoff: @cutoff } }
+fn Sketch.sample(self) -> Sample { Sample { hashes: @snapshot().hashes, cutoff: @cutoff } }
 
 test "a sketch agrees with the model after each visit" (capacity: SmallCapacity, visits: [Visit]) {
   var sketch = Sketch.new(capacity), seen = List<u64>()
@@ -69,4 +70,37 @@ test "a batch of any size loses nobody, not even the visitor with the greatest h
   var sketch = Sketch.new(200)
   sketch.add_all(List.filled_by(size, i => visitor_with_hash(u64.max_value() - u64(i))))
   expect "{sketch.estimate()}" == "exactly {size}"
+}
+
+// These capacities are on both sides of the queue's, and a visitor is often in the queue twice.
+test "waiting hashes can't be noticed, however visits and batches are mixed" (seed: Int) {
+  var rng = random.new(seed), seen = List<u64>()
+  capacity = rng.between(1, 3 * max_queued)
+  people = rng.between(1, 6 * capacity)
+  var sketch = Sketch.new(capacity)
+  for _ in 0..12 {
+    var visitors = List.filled_by(rng.below(100), _ => u64(rng.below(people)))
+    if rng.chance(0.2) { visitors.push(visitor_with_hash(u64.max_value())) }
+    rng.shuffle(edit visitors)
+    if rng.chance(0.5) {
+      sketch.add_all(visitors)
+    } else {
+      for visitor in visitors { sketch.add(visitor) }
+    }
+
+    seen.extend(visitors.map(visitor => hash_of(visitor)))
+    expected = plain.sample(seen, capacity)
+    expect sketch.sample() == expected
+    expect sketch.estimate() == estimates.from_samples(expected.hashes.size, expected.cutoff)
+  }
+}
+
+test "the cutoff falls at the very visit that doesn't fit, whatever is waiting" {
+  capacity = each(max_queued - 1, max_queued, max_queued + 1, 300)
+  var sketch = Sketch.new(capacity)
+  for _ in 0..each(0, 1, 40) { sketch.add(0) }
+  for visitor in 0..capacity { sketch.add(u64(visitor)) }
+  expect sketch.cutoff == keep_all and sketch.estimate().samples == capacity
+  sketch.add(u64(capacity))
+  expect sketch.cutoff < keep_all
 }

@@ -1,0 +1,56 @@
+// Works on eight hashes at once. In a `simd fn`, each loop here becomes a vector instruction.
+
+pub const width = 8
+
+pub type Row = [u64; width]
+pub type Lane = Int where 0 <= it < width
+
+// A set of a row's lanes, with a bit for each.
+pub type Mask = u8
+
+pub inline fn lanes_where(is_chosen: fn(Lane) -> Bool) -> Mask {
+  var mask: Mask = 0
+  for k in 0..width {
+    mask |= if is_chosen(k) { u8(1) << k } else { 0 }
+  }
+
+  mask
+}
+
+pub inline fn load(hashes: [u64], at: Int) -> Row {
+  from = hashes[at..at + width]
+  var row = [u64(0); width]
+  for k in 0..width { row[k] = from[k] }
+  row
+}
+
+pub inline fn store(edit hashes: [u64], at: Int, row: Row) {
+  edit to = hashes[at..at + width]
+  for k in 0..width { to[k] = row[k] }
+}
+
+// For each mask, its lanes in order.
+const lanes_of: [[u8; width]; 256] = list_lanes()
+
+fn list_lanes() -> [[u8; width]; 256] {
+  var lanes = [[u8(0); width]; 256]
+  for mask in 0..256 {
+    var count = 0
+    for k in 0..width {
+      lanes[mask][count] = u8(k)
+      count += (mask >> k) & 1
+    }
+  }
+
+  lanes
+}
+
+// Stores the chosen lanes side by side from `at`, and returns where they end. It stores a whole
+// row, so there has to be room for one, and what follows them is overwritten.
+pub inline fn pack(edit hashes: [u64], at: Int, row: Row, chosen: Mask) -> Int {
+  lanes = lanes_of[chosen]
+  var packed = [u64(0); width]
+  for k in 0..width { packed[k] = row[Int(lanes[k] & 7)] }
+  store(edit hashes, at, packed)
+  at + chosen.count_ones()
+}
