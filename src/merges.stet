@@ -1,87 +1,38 @@
 // Set operations on lists of hashes that are in ascending order and have no repeats.
-//
-// Which list has the next hash is a coin toss, so the loops don't branch on it. Each pass stores a
-// hash, and then moves on by the results of its comparisons.
-
-pub spec fn is_ascending(hashes: [u64]) -> Bool {
-  every j in 0..hashes.size {
-    every i in 0..j { hashes[i] < hashes[j] }
-  }
-}
-
-spec fn all_before(first: [u64], second: [u64]) -> Bool {
-  every a in first {
-    every b in second { a < b }
-  }
-}
-
-pub fn union(left: [u64], right: [u64]) -> List<u64> {
-  proved require is_ascending(left) and is_ascending(right)
-  claim is_ascending(result)
-  claim every hash: u64 { result.has(hash) == (left.has(hash) or right.has(hash)) }
-
-  var out = List.filled(left.size + right.size, u64(0)), size = 0, i = 0, j = 0
-  while i < left.size and j < right.size {
-    // The output is the union of the parts that have been read, and is below all that remains.
-    invariant 0 <= i <= left.size and 0 <= j <= right.size
-    invariant 0 <= size <= i + j
-    invariant all_before(left[..i], right[j..]) and all_before(right[..j], left[i..])
-    invariant all_before(out[..size], left[i..]) and all_before(out[..size], right[j..])
-    invariant is_ascending(out[..size])
-    invariant every hash: u64 {
-      out[..size].has(hash) == (left[..i].has(hash) or right[..j].has(hash))
-    }
-
-    (a, b) = (left[i], right[j])
-    out[size] = min(a, b)
-    size += 1
-    i += Int(a <= b)
-    j += Int(b <= a)
-  }
-
-  out.truncate(size)
-  out.extend(left[i..])
-  out.extend(right[j..])
-  out
-}
+import cpu/simd512
+import ./matching { block_size }
+import ./rows { width }
 
 pub fn intersection(left: [u64], right: [u64]) -> List<u64> {
-  proved require is_ascending(left) and is_ascending(right)
-  claim is_ascending(result)
-  claim every hash: u64 { result.has(hash) == (left.has(hash) and right.has(hash)) }
-
-  var out = List.filled(min(left.size, right.size), u64(0)), size = 0, i = 0, j = 0
-  while i < left.size and j < right.size {
-    invariant all_before(out[..size], left[i..]) and all_before(out[..size], right[j..])
-
-    (a, b) = (left[i], right[j])
-    out[size] = a
-    size += Int(a == b)
-    i += Int(a <= b)
-    j += Int(b <= a)
-  }
-
-  out.truncate(size)
-  out
+  if left.size <= right.size { select(left, right, :shared) } else { select(right, left, :shared) }
 }
 
-pub fn difference(left: [u64], right: [u64]) -> List<u64> {
-  proved require is_ascending(left) and is_ascending(right)
-  claim is_ascending(result)
-  claim every hash: u64 { result.has(hash) == (left.has(hash) and not right.has(hash)) }
+pub fn difference(left: [u64], right: [u64]) -> List<u64> { select(left, right, :unshared) }
 
-  var out = List.filled(left.size, u64(0)), size = 0, i = 0, j = 0
-  while i < left.size and j < right.size {
-    invariant all_before(left[..i], right[j..]) and all_before(right[..j], left[i..])
+type Wanted = shared | unshared
 
-    (a, b) = (left[i], right[j])
-    out[size] = a
-    size += Int(a < b)
-    i += Int(a <= b)
-    j += Int(b <= a)
+// Those of `hashes` that `others` has too, or those that it hasn't.
+simd fn select(hashes: [u64], others: [u64], wanted: Wanted) -> List<u64> {
+  simd512.enable()
+  var chosen = matching.shared_masks(hashes, others)
+  if wanted is :unshared {
+    for edit mask in chosen { mask = ~mask }
   }
 
-  out.truncate(size)
-  out.extend(left[i..])
+  var out = List<u64>()
+  out.reserve_exact(chosen.sum(mask => mask.count_ones()) + width)
+  whole = hashes.size / block_size
+  for at, mask in chosen[..whole] {
+    block = hashes[at * block_size..][..block_size]
+    rows.push(edit out, rows.load(block, 0), u8.wrap(mask))
+    rows.push(edit out, rows.load(block, width), u8.wrap(mask >> width))
+  }
+
+  for k, hash in hashes[whole * block_size..] {
+    size = out.size + Int((chosen[whole] >> k) & 1)
+    out.push(hash)
+    out.truncate(size)
+  }
+
   out
 }

@@ -1,4 +1,5 @@
 // Helpers and slow, obvious models that the tests share.
+import random
 
 // Undoes the package's hash, so that a test can choose the hashes that a sketch sees.
 pub fn visitor_with_hash(hash: u64) -> u64 {
@@ -31,3 +32,26 @@ pub fn sample(hashes: [u64], capacity: Int) -> Sample {
   while distinct.count(hash => hash < cutoff) > capacity { cutoff = cutoff * 3 / 4 }
   Sample { hashes: distinct.filter(hash => hash < cutoff), cutoff }
 }
+
+// Two ascending lists that overlap by any amount. Their lengths fall on both sides of a block's,
+// and their hashes may be spread out, crowded together, or at either end of the range.
+pub fn overlapping_lists(seed: Int) -> (List<u64>, List<u64>) {
+  var rng = random.new(seed), left = List<u64>(), right = List<u64>()
+  (left_share, right_share) = (any_share(edit rng), any_share(edit rng))
+  (shift, crowding) = (rng.below(2) * rng.below(60), rng.float())
+  var hash: u64 = 0
+  for _ in 0..rng.below(1 << rng.between(3, 10)) {
+    if rng.chance(crowding) { hash +%= u64(rng.below(3)) } else { hash = rng.next() >> shift }
+    if rng.chance(left_share) { left.push(hash) }
+    if rng.chance(right_share) { right.push(hash) }
+  }
+
+  for end in [0, u64.max_value() - 1, u64.max_value()] {
+    if rng.chance(0.2) { left.push(end) }
+    if rng.chance(0.2) { right.push(end) }
+  }
+
+  (Set.of(left).keys().sorted(), Set.of(right).keys().sorted())
+}
+
+fn any_share(edit rng: random.Rng) -> F64 { [0.03, 0.3, 0.7, 1.0][rng.below(4)] }

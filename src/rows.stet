@@ -24,7 +24,7 @@ pub inline fn load(hashes: [u64], at: Int) -> Row {
   row
 }
 
-pub inline fn store(edit hashes: [u64], at: Int, row: Row) {
+inline fn store(edit hashes: [u64], at: Int, row: Row) {
   edit to = hashes[at..at + width]
   for k in 0..width { to[k] = row[k] }
 }
@@ -45,12 +45,24 @@ fn list_lanes() -> [[u8; width]; 256] {
   lanes
 }
 
+// The chosen lanes, side by side at the start of a row. The rest of that row means nothing.
+inline fn packed(row: Row, chosen: Mask) -> Row {
+  lanes = lanes_of[chosen]
+  var front = [u64(0); width]
+  for k in 0..width { front[k] = row[Int(lanes[k] & 7)] }
+  front
+}
+
 // Stores the chosen lanes side by side from `at`, and returns where they end. It stores a whole
 // row, so there has to be room for one, and what follows them is overwritten.
 pub inline fn pack(edit hashes: [u64], at: Int, row: Row, chosen: Mask) -> Int {
-  lanes = lanes_of[chosen]
-  var packed = [u64(0); width]
-  for k in 0..width { packed[k] = row[Int(lanes[k] & 7)] }
-  store(edit hashes, at, packed)
+  store(edit hashes, at, packed(row, chosen))
   at + chosen.count_ones()
+}
+
+// Appends the chosen lanes. The list grows unless it has space for a whole row.
+pub inline fn push(edit hashes: List<u64>, row: Row, chosen: Mask) {
+  size = hashes.size + chosen.count_ones()
+  hashes.extend(packed(row, chosen))
+  hashes.truncate(size)
 }

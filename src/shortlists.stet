@@ -2,7 +2,7 @@
 import ./estimates { Estimate }
 import ./hash_table { HashTable }
 import ./sampling { Cutoff, keep_all }
-import ./snapshots { Snapshot, below }
+import ./snapshots { Snapshot }
 
 pub data Pick {
   campaign: Size,   // Its position among the campaigns that were offered.
@@ -22,7 +22,7 @@ fn Reached.new(campaigns: [Snapshot], count: Size) -> Reached {
 
 simd fn Reached.gain_from(self, campaign: Snapshot) -> Estimate {
   cutoff = min(@cutoff, campaign.cutoff)
-  samples = below(campaign.hashes, cutoff).count(hash => not @hashes.has(hash))
+  samples = campaign.below(cutoff).count(hash => not @hashes.has(hash))
   estimates.from_samples(samples, cutoff)
 }
 
@@ -32,7 +32,7 @@ fn Reached.add(edit self, campaign: Snapshot) {
     @hashes.keep_below(@cutoff)
   }
 
-  hashes = below(campaign.hashes, @cutoff)
+  hashes = campaign.below(@cutoff)
   if @hashes.add_while_room(hashes) < hashes.size {
     panic("the table has room for the largest campaigns")
   }

@@ -1,13 +1,16 @@
 // A sketch's contents in the form that's quickest to combine.
 import sorted/numbers
 import ./estimates { Estimate }
-import ./merges { is_ascending }
+import ./matching
+import ./merges
+import ./plain_merges { is_ascending }
 import ./sampling { Cutoff, keep_all }
+import ./unions
 
 // A sample of an audience: its hashes that are below the cutoff, in ascending order.
 pub type Snapshot { pub readonly hashes: List<u64>, pub readonly cutoff: Cutoff }
-  claim is_ascending(@hashes)
-  claim every hash in @hashes { hash < @cutoff }
+  tested claim is_ascending(@hashes)
+  tested claim every hash in @hashes { hash < @cutoff }
 
 pub fn from_sorted(take hashes: List<u64>, cutoff: Cutoff) -> Snapshot {
   require every i in 1..hashes.size { hashes[i - 1] < hashes[i] }
@@ -27,63 +30,62 @@ pub fn Snapshot.estimate(self) -> Estimate {
 // The visitors who are in either audience.
 pub fn Snapshot.union(self, other: Snapshot) -> Snapshot {
   claim result.cutoff == min(@cutoff, other.cutoff)
-  claim every hash: u64 {
+  tested claim every hash: u64 {
     result.hashes.has(hash)
       == (hash < result.cutoff and (@hashes.has(hash) or other.hashes.has(hash)))
   }
 
   cutoff = min(@cutoff, other.cutoff)
-  Snapshot { hashes: merges.union(below(@hashes, cutoff), below(other.hashes, cutoff)), cutoff }
+  Snapshot { hashes: unions.union(@below(cutoff), other.below(cutoff)), cutoff }
 }
 
 // The visitors who are in both audiences.
 pub fn Snapshot.intersection(self, other: Snapshot) -> Snapshot {
   claim result.cutoff == min(@cutoff, other.cutoff)
-  claim every hash: u64 {
+  tested claim every hash: u64 {
     result.hashes.has(hash)
       == (hash < result.cutoff and @hashes.has(hash) and other.hashes.has(hash))
   }
 
-  // A hash that both hold is already below both cutoffs.
   cutoff = min(@cutoff, other.cutoff)
-  Snapshot { hashes: merges.intersection(@hashes, other.hashes), cutoff }
+  Snapshot { hashes: merges.intersection(@below(cutoff), other.below(cutoff)), cutoff }
 }
 
 // The visitors who are in this audience, and not in the other.
 pub fn Snapshot.difference(self, other: Snapshot) -> Snapshot {
   claim result.cutoff == min(@cutoff, other.cutoff)
-  claim every hash: u64 {
+  tested claim every hash: u64 {
     result.hashes.has(hash)
       == (hash < result.cutoff and @hashes.has(hash) and not other.hashes.has(hash))
   }
 
   // Above its own cutoff, the other can't tell whom it missed.
   cutoff = min(@cutoff, other.cutoff)
-  Snapshot { hashes: merges.difference(below(@hashes, cutoff), other.hashes), cutoff }
+  Snapshot { hashes: merges.difference(@below(cutoff), other.hashes), cutoff }
 }
 
 // The visitors who are in any of these audiences. On many, it's much faster than a chain of unions.
 pub fn Snapshot.union_of(audiences: [Snapshot]) -> Snapshot {
   claim every audience in audiences { result.cutoff <= audience.cutoff }
   claim result.cutoff == keep_all or any audience in audiences { result.cutoff == audience.cutoff }
-  claim every hash: u64 {
+  tested claim every hash: u64 {
     result.hashes.has(hash)
       == (hash < result.cutoff and any audience in audiences { audience.hashes.has(hash) })
   }
 
   var cutoff: Cutoff = keep_all, hashes = List<u64>()
   for audience in audiences { cutoff = min(cutoff, audience.cutoff) }
-  for audience in audiences { hashes.extend(below(audience.hashes, cutoff)) }
+  for audience in audiences { hashes.extend(audience.below(cutoff)) }
   numbers.sort_u64s(edit hashes)
   hashes.dedup()
   Snapshot { hashes, cutoff }
 }
 
-// The part of an ascending list that's below the cutoff.
-pub fn below(hashes: [u64], cutoff: Cutoff) -> [u64] {
-  proved require is_ascending(hashes)
-  claim is_ascending(result)
-  claim every hash: u64 { result.has(hash) == (hash < cutoff and hashes.has(hash)) }
+// Its hashes that are below this cutoff.
+internal fn Snapshot.below(self, cutoff: Cutoff) -> [u64] {
+  tested claim is_ascending(result)
+  tested claim every hash: u64 { result.has(hash) == (hash < cutoff and @hashes.has(hash)) }
 
-  hashes[..hashes.partition_point(hash => hash < cutoff)]
+  if cutoff >= @cutoff { return @hashes }
+  @hashes[..matching.count_up_to(@hashes, u64(cutoff - 1))]
 }
