@@ -1,4 +1,4 @@
-// A set of hashes in one flat list. It allocates only when it's made.
+// A set of hashes in one flat list. It only grows when it's asked to.
 //
 // The slots come in buckets of eight, which are searched whole, without a branch for each slot. A
 // hash goes in the bucket that its low bits choose (a cutoff makes the high ones zero), or if
@@ -90,6 +90,14 @@ pub simd fn HashTable.add_while_room(edit self, hashes: [u64]) -> Size {
 
   @size = @capacity - room
   done
+}
+
+// Makes sure of room for `more` new hashes, by moving to a larger table if it has to.
+pub fn HashTable.reserve(edit self, more: Size) {
+  if @size + more <= @capacity { return }
+  hashes = @list()
+  self = HashTable.new(2 * (@size + more))
+  _ = @add_while_room(hashes)
 }
 
 // Discards the hashes that aren't below the cutoff, and closes the gaps in place.

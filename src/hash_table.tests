@@ -1,7 +1,7 @@
 import random
 
 // Small hashes collide and repeat often in a small table.
-type Step = add(u8) | add_marker | keep_below(u8) | keep_everything
+type Step = add(u8) | add_marker | keep_below(u8) | keep_everything | reserve(u8)
 type SmallCapacity = Int where 0 <= it <= 9
 
 test "a table agrees with a plain list" (capacity: SmallCapacity, steps: List<Step>) {
@@ -15,6 +15,10 @@ test "a table agrees with a plain list" (capacity: SmallCapacity, steps: List<St
         model.retain(hash => hash <= highest)
       }
       :keep_everything => hashes.keep_below(keep_all)
+      :reserve(more) => {
+        hashes.reserve(more % 8)
+        expect hashes.capacity >= model.size + more % 8
+      }
     }
 
     expect hashes.list().sorted() == model.sorted() and hashes.size == model.size

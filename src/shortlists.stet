@@ -1,4 +1,5 @@
 // Chooses campaigns one at a time, by the most new visitors.
+import cpu/simd512
 import ./estimates { Estimate }
 import ./hash_table { HashTable }
 import ./sampling { Cutoff, keep_all }
@@ -14,13 +15,14 @@ pub data Pick {
 // campaign against it doesn't grow with each pick.
 type Reached { hashes: HashTable, cutoff: Cutoff }
 
-// Makes room for any `count` of the campaigns.
-fn Reached.new(campaigns: [Snapshot], count: Size) -> Reached {
-  sizes = campaigns.map(campaign => campaign.hashes.size).sorted()
-  Reached { hashes: HashTable.new(sizes.last_items(count).sum()), cutoff: keep_all }
+// What the campaign would add if none of its visitors had been reached.
+fn Reached.most_gain_from(self, campaign: Snapshot) -> Estimate {
+  cutoff = min(@cutoff, campaign.cutoff)
+  estimates.from_samples(campaign.below(cutoff).size, cutoff)
 }
 
 simd fn Reached.gain_from(self, campaign: Snapshot) -> Estimate {
+  simd512.enable()
   cutoff = min(@cutoff, campaign.cutoff)
   samples = campaign.below(cutoff).count(hash => not @hashes.has(hash))
   estimates.from_samples(samples, cutoff)
@@ -33,12 +35,11 @@ fn Reached.add(edit self, campaign: Snapshot) {
   }
 
   hashes = campaign.below(@cutoff)
-  if @hashes.add_while_room(hashes) < hashes.size {
-    panic("the table has room for the largest campaigns")
-  }
+  @hashes.reserve(hashes.size)
+  if @hashes.add_while_room(hashes) < hashes.size { panic("room was reserved") }
 }
 
-// A campaign that hasn't been picked, with its gain when it was last measured.
+// A campaign that hasn't been picked, and a gain that its own can't be above.
 type Candidate { campaign: Size, gain: F64 }
 
 fn is_ahead(a: Candidate, b: Candidate) -> Bool {
@@ -47,7 +48,7 @@ fn is_ahead(a: Candidate, b: Candidate) -> Bool {
 
 fn ranked(campaigns: [Snapshot], positions: [Size], reached: Reached) -> Heap<Candidate> {
   candidates = positions.map(at => {
-    Candidate { campaign: at, gain: reached.gain_from(campaigns[at]).visitors }
+    Candidate { campaign: at, gain: reached.most_gain_from(campaigns[at]).visitors }
   })
 
   Heap.of(candidates, is_ahead)
@@ -56,14 +57,14 @@ fn ranked(campaigns: [Snapshot], positions: [Size], reached: Reached) -> Heap<Ca
 pub fn choose(campaigns: [Snapshot], count: Size) -> List<Pick> {
   claim result.size <= count
 
-  var reached = Reached.new(campaigns, count), picks = List<Pick>()
+  var reached = Reached { hashes: HashTable.new(0), cutoff: keep_all }, picks = List<Pick>()
   var queue = ranked(campaigns, List.filled_by(campaigns.size, at => Size(at)), reached)
   while picks.size < count {
     best = queue.pop(is_ahead) else break
     if best.gain == 0.0 { break }
 
-    // While the cutoff stays put, a gain can only shrink. So if the leader's hasn't, it's the
-    // largest, and the others don't have to be measured again.
+    // While the cutoff stays put, a gain can only shrink. So if the leader's is as large as it was
+    // ranked, it's the largest, and the others don't have to be measured.
     gain = reached.gain_from(campaigns[best.campaign])
     if gain.visitors < best.gain {
       queue.push(Candidate { ..best, gain: gain.visitors }, is_ahead)
