@@ -50,7 +50,7 @@ pub fn Sketch.new(capacity: Capacity = 4096) -> Sketch {
 // Records that a visitor saw the campaign.
 pub inline fn Sketch.add(edit self, visitor: u64) {
   claim never allocates
-  tested claim @cutoff <= old @cutoff
+  claim @cutoff <= old @cutoff
 
   // Whether a visitor is sampled can't be predicted. So every hash is stored, with no branch.
   hash = hash_of(visitor)
@@ -61,7 +61,7 @@ pub inline fn Sketch.add(edit self, visitor: u64) {
 // Has the same effect as calling `add` on each visitor, and is faster.
 pub simd fn Sketch.add_all(edit self, visitors: [u64]) {
   claim never allocates
-  tested claim @cutoff <= old @cutoff
+  claim @cutoff <= old @cutoff
 
   simd512.enable()
 
@@ -89,6 +89,8 @@ inline fn Sketch.grow_queue_to(edit self, size: Int) {
 
 // Moves the queue's first `size` hashes into the table.
 fn Sketch.empty_queue(edit self, size: Int) {
+  claim @cutoff <= old @cutoff
+
   hint.no_inline()
   var waiting = size
   loop {
