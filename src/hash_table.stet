@@ -3,7 +3,6 @@
 // The slots come in buckets of eight, which are searched whole, without a branch for each slot. A
 // hash goes in the bucket that its low bits choose (a cutoff makes the high ones zero), or if
 // that's full, in the next that isn't. It can be in any slot of its bucket.
-import cpu/simd512
 import ./rows { Mask, Row, lanes_where, width }
 import ./sampling { Cutoff, keep_all }
 
@@ -61,7 +60,6 @@ pub inline fn HashTable.has(self, hash: u64) -> Bool {
 pub simd fn HashTable.add_while_room(edit self, hashes: [u64]) -> Size {
   claim result <= hashes.size
 
-  simd512.enable()
   edit buckets = @buckets[..]
 
   // Asking for all the buckets first lets the waits for memory overlap.
@@ -111,8 +109,6 @@ pub fn HashTable.keep_below(edit self, cutoff: Cutoff) {
 simd fn rebuild(edit buckets: [Bucket], cutoff: u64) -> Size {
   require buckets.size >= 1
 
-  simd512.enable()
-
   // No probe passes a bucket that has room. So if we start just after one, and put the hashes back
   // in order, each lands at or before its old bucket, having passed only those that are settled.
   last = buckets.find_where(bucket => not is_full(bucket)) else panic("half the slots are empty")
@@ -147,7 +143,6 @@ inline fn put_back(edit buckets: [Bucket], hashes: Row, cutoff: u64) {
 
 // The hashes, in no order, in a list that has space for `spare` more.
 pub simd fn HashTable.list(self, spare: Size = 0) -> List<u64> {
-  simd512.enable()
   var hashes = List.filled(@size + max(spare, width), empty), size = 0
   for bucket in @buckets {
     size = rows.pack(edit hashes, size, rows.load(bucket, 0), ~slots_with(bucket, empty))

@@ -1,7 +1,5 @@
 // Finds hashes in lists that are ascending and have no repeats.
-import hint
 import masks
-import cpu/simd512
 
 // How many of the hashes are no higher than `highest`. It has no branch that depends on them.
 pub inline fn count_up_to(hashes: [u64], highest: u64) -> Size {
@@ -50,7 +48,6 @@ inline fn part_at(hashes: [u64], at: Size, size: Size) -> [u64] {
 simd fn walk(hashes: [u64], others: [u64], edit found: [u16]) {
   require hashes.size >= block_size, others.size >= window_size
 
-  simd512.enable()
   shift: Shift = max(max(hashes[hashes.size - 1], others[others.size - 1]).bit_width() - 32, 0)
   var i: Size = 0, j: Size = 0
   while i < hashes.size and j < others.size {
@@ -79,7 +76,6 @@ simd fn walk(hashes: [u64], others: [u64], edit found: [u16]) {
       // About one hash in a million has the key of a different one, which may hide its true match.
       var shared = same_key
       if same_key & ~matches_at(lows, window_lows, places[n]) != 0 {
-        hint.cold_path()
         shared = compare_all(block, window)
       }
 

@@ -1,5 +1,4 @@
 // Set operations on lists of hashes that are in ascending order and have no repeats.
-import cpu/simd512
 import ./matching { block_size }
 import ./rows { width }
 
@@ -13,7 +12,6 @@ type Wanted = shared | unshared
 
 // Those of `hashes` that `others` has too, or those that it hasn't.
 simd fn select(hashes: [u64], others: [u64], wanted: Wanted) -> List<u64> {
-  simd512.enable()
   var chosen = matching.shared_masks(hashes, others)
   if wanted is :unshared {
     for edit mask in chosen { mask = ~mask }

@@ -1,5 +1,4 @@
 // Chooses campaigns one at a time, by the most new visitors.
-import cpu/simd512
 import ./estimates { Estimate }
 import ./hash_table { HashTable }
 import ./sampling { Cutoff, keep_all }
@@ -22,7 +21,6 @@ fn Reached.most_gain_from(self, campaign: Snapshot) -> Estimate {
 }
 
 simd fn Reached.gain_from(self, campaign: Snapshot) -> Estimate {
-  simd512.enable()
   cutoff = min(@cutoff, campaign.cutoff)
   samples = campaign.below(cutoff).count(hash => not @hashes.has(hash))
   estimates.from_samples(samples, cutoff)

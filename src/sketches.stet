@@ -1,6 +1,4 @@
 // Counts one campaign's visitors in a fixed amount of memory.
-import hint
-import cpu/simd512
 import sorted/numbers
 import ./estimates { Estimate }
 import ./hash_table { HashTable }
@@ -34,7 +32,7 @@ pub type Sketch {
 }
 
 // Makes a sketch that counts up to `capacity` different visitors exactly, and estimates from there.
-// It takes 16 bytes for each, after rounding the capacity up to a power of two.
+// It takes 16 bytes for each, after rounding the capacity up to a power of two, and 650 bytes more.
 pub fn Sketch.new(capacity: Capacity = 4096) -> Sketch {
   claim result.cutoff == keep_all
 
@@ -63,8 +61,6 @@ pub simd fn Sketch.add_all(edit self, visitors: [u64]) {
   claim never allocates
   claim @cutoff <= old @cutoff
 
-  simd512.enable()
-
   var at = 0
   while at + width <= visitors.size {
     visitors.prefetch(at + read_ahead)
@@ -79,19 +75,14 @@ pub simd fn Sketch.add_all(edit self, visitors: [u64]) {
 }
 
 inline fn Sketch.grow_queue_to(edit self, size: Int) {
-  if size <= @queue_limit {
-    @queued = size
-  } else {
-    hint.cold_path()
-    @empty_queue(size)
-  }
+  if size <= @queue_limit { @queued = size } else { @empty_queue(size) }
 }
 
-// Moves the queue's first `size` hashes into the table.
-fn Sketch.empty_queue(edit self, size: Int) {
+// Moves the queue's first `size` hashes into the table. Being `simd` also keeps it from being
+// inlined into the caller's loop.
+simd fn Sketch.empty_queue(edit self, size: Int) {
   claim @cutoff <= old @cutoff
 
-  hint.no_inline()
   var waiting = size
   loop {
     done = @hashes.add_while_room(@queue[..waiting])
@@ -117,7 +108,6 @@ fn Sketch.empty_queue(edit self, size: Int) {
 
 // The queue's hashes that aren't in the table, each once.
 simd fn Sketch.new_in_queue(self) -> List<u64> {
-  simd512.enable()
   var hashes = @queue[..@queued].filter(hash => not @hashes.has(hash))
   numbers.sort_u64s(edit hashes)
   hashes.dedup()

@@ -2,7 +2,6 @@
 //
 // Lay the next 64 of one list against the next 64 of the other, reversed. The lesser of each pair
 // are the lowest 64 of them all, and they rise and then fall, which a bitonic network can sort.
-import cpu/simd512
 import ./rows { Row, lanes_where, width }
 
 const step_rows = 8
@@ -50,7 +49,6 @@ inline fn padded_end(hashes: [u64]) -> [u64; 2 * step] {
 simd fn merge(left: [u64], right: [u64], wanted: Size, edit merged: List<u64>) -> (Size, Size) {
   require left.size >= step, right.size >= step
 
-  simd512.enable()
   var out = merged.take(), i: Size = 0, j: Size = 0
 
   // Before the first hash of all, any other number will do.
