@@ -56,28 +56,47 @@ An `Estimate` has `visitors`, a 95% range from `low` to `high`, the number of `s
 - The hash is fixed and can be undone. So a sketch doesn't hide who its sampled visitors are, and someone who chooses visitor numbers could skew it or slow it down.
 
 ## Speed
-From bench/main.stet, with default sketches, on one core of an AMD EPYC:
+These are for default sketches, on one core of a shared AMD EPYC, where times drift by about 20%.
+
+bench/report.stet makes an agency's monthly report on 1,000 campaigns. Its sketches and snapshots take about 90 MB.
+
+| Part of the report | AVX-512 | AVX2 |
+|-|-|-|
+| `add`, 144 million visits with the campaigns mixed | 450 ms | 460 ms |
+| `add_all`, 144 million visits in batches | 140 ms | 280 ms |
+| Making the sketches, and an estimate and a snapshot of each | 30 ms | 50 ms |
+| The union, intersection and both differences of 44,850 pairs | 315 ms | 1,200 ms |
+| The union of all, and 101 shortlists | 15 ms | 20 ms |
+| All of it | 0.95 s | 2.0 s |
+
+bench/main.stet times single calls, and bench/odd.stet tiny and unusual inputs.
 
 | Job | AVX-512 | AVX2 |
 |-|-|-|
-| `add`, 10 million visitors | 15 ms | 15 ms |
-| `add_all`, 10 million visitors | 3.5 ms | 10 ms |
-| A snapshot | 12 µs | 31 µs |
-| A union, an intersection or a difference | 11 µs | 11 µs |
-| A shortlist of 50 from 1,000 campaigns | 21 ms | 29 ms |
+| `add`, 10 million visitors | 16 ms | 16 ms |
+| `add_all`, 10 million visitors | 3.7 ms | 13 ms |
+| A snapshot | 13 µs | 37 µs |
+| A union, an intersection or a difference of two full samples | 2 µs | 8 µs |
+| A shortlist of 50 from 1,000 large campaigns | 18 ms | 23 ms |
+
+Up to 63 hashes wait in a queue before they go into a sketch's table. That changes no answer, but `sketch.estimate()` has to look through them, and takes about 150 ns.
 
 ## What's proved and what's tested
 Proved, for calls that return:
-- A combination has the lowest cutoff among its inputs. Below that, it holds exactly the union, intersection or difference of their hashes, each once.
+- A combination has the lowest cutoff among its inputs.
 - A sketch's or a snapshot's estimate is marked exact just when its cutoff hasn't been lowered.
 - Given a number of samples and a cutoff, an exact estimate is that number with no margin, and any other is marked unreliable just when there are fewer than 100.
-- Adding visitors never allocates or raises the cutoff. `add` lowers it only when the table's count has reached its capacity, and changes nothing if the visitor's hash is found in the table or isn't below the cutoff.
+- Adding visitors never allocates or raises the cutoff.
 
 Checked on every call of `snapshot`: its hashes are in order, have no repeats, and are below the cutoff.
 
 Only tested, mostly against slow, plain versions:
-- No two visitors share a hash, and the table keeps, counts and finds every hash below the cutoff, through any number of rebuilds. Exact counts depend on that, and so does a repeat visit changing nothing.
+- Below its cutoff, a combination holds exactly the union, intersection or difference of its inputs' hashes, in order and each once. The plain versions in src/plain_merges.stet are proved to merge lists correctly, but the vector code that runs is only compared with them.
+- No two visitors share a hash, and a sketch keeps, counts and finds every hash below the cutoff, through its queue and any number of rebuilds. Exact counts depend on that, and so does a repeat visit changing no answer.
+- The cutoff falls only when a new hash doesn't fit.
 - `add_all` has the same effect as `add`.
 - Estimates are unbiased, and their ranges hold the true count about 95% of the time or more.
 - A shortlist picks the largest estimated gain each time, and no campaign twice.
 - Calls finish and don't panic.
+
+slow/report.sh checks every answer in the monthly report against those of the untuned code, with and without AVX-512.
