@@ -1,4 +1,5 @@
 import random
+import sim
 import ./plain { Sample, SmallCapacity, Visit, visitor_with_hash }
 
 fn Sketch.sample(self) -> Sample { Sample { hashes: @snapshot().hashes, cutoff: @cutoff } }
@@ -103,4 +104,32 @@ test "the cutoff falls at the very visit that doesn't fit, whatever is waiting" 
   expect sketch.cutoff == keep_all and sketch.estimate().samples == capacity
   sketch.add(u64(capacity))
   expect sketch.cutoff < keep_all
+}
+
+fn table_bytes(capacity: Capacity) -> Int {
+  sim.bytes_allocated(() => { _ = Sketch.new(capacity) })
+}
+
+// 16 bytes for each hash, after rounding up to a power of two, and at least one bucket.
+test table_bytes {
+  1       => 64
+  4       => 64
+  5       => 128
+  1000    => 16_384
+  4096    => 65_536
+  4097    => 131_072
+  1 << 18 => 4_194_304
+}
+
+test "a default sketch takes 64 KB, however many visitors it sees" {
+  visitors = List.filled_by(20_000, i => u64(i))
+  var cutoff = keep_all
+  bytes = sim.bytes_allocated(() => {
+    var sketch = Sketch.new()
+    for visitor in visitors[..10_000] { sketch.add(visitor) }
+    sketch.add_all(visitors)
+    cutoff = sketch.cutoff
+  })
+
+  expect bytes == 64 * 1024 and cutoff < keep_all / 4
 }
