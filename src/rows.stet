@@ -1,5 +1,7 @@
 // Works on eight hashes at once. In a `simd fn`, each loop here becomes a vector instruction.
 
+part proofs/rows
+
 pub const width = 8
 
 pub type Row = [u64; width]
@@ -9,6 +11,8 @@ pub type Lane = Int where 0 <= it < width
 pub type Mask = u8
 
 pub inline fn lanes_where(is_chosen: fn(Lane) -> Bool) -> Mask {
+  claim every k in 0..width { has_bit(result, k) == is_chosen(k) }
+
   var mask: Mask = 0
   for k in 0..width {
     mask |= if is_chosen(k) { u8(1) << k } else { 0 }
@@ -18,6 +22,8 @@ pub inline fn lanes_where(is_chosen: fn(Lane) -> Bool) -> Mask {
 }
 
 pub inline fn load(hashes: [u64], at: Int) -> Row {
+  claim 0 <= at <= hashes.size - width and result == hashes[at..at + width]
+
   from = hashes[at..at + width]
   var row = [u64(0); width]
   for k in 0..width { row[k] = from[k] }
@@ -25,6 +31,9 @@ pub inline fn load(hashes: [u64], at: Int) -> Row {
 }
 
 inline fn store(edit hashes: [u64], at: Int, row: Row) {
+  claim 0 <= at <= hashes.size - width
+  claim hashes[..at] == (old hashes)[..at] and hashes[at..at + width] == row
+
   edit to = hashes[at..at + width]
   for k in 0..width { to[k] = row[k] }
 }
@@ -45,23 +54,40 @@ fn list_lanes() -> [[u8; width]; 256] {
   lanes
 }
 
+// The hashes whose bits are set in the mask, in order.
+pub spec fn chosen_from(hashes: [u64], chosen: Mask) -> [u64] {
+  claim result.size <= hashes.size
+
+  last = hashes.last() else return []
+  before = chosen_from(hashes[..hashes.size - 1], chosen)
+  if has_bit(chosen, hashes.size - 1) { before + [last] } else { before }
+}
+
 // The chosen lanes, side by side at the start of a row. The rest of that row means nothing.
 inline fn packed(row: Row, chosen: Mask) -> Row {
+  claim result[..chosen.count_ones()] == chosen_from(row, chosen)
+
   lanes = lanes_of[chosen]
   var front = [u64(0); width]
   for k in 0..width { front[k] = row[Int(lanes[k] & 7)] }
+  proof packs_first_lanes(row, chosen, front, width)
   front
 }
 
 // Stores the chosen lanes side by side from `at`, and returns where they end. It stores a whole
 // row, so there has to be room for one, and what follows them is overwritten.
 pub inline fn pack(edit hashes: [u64], at: Int, row: Row, chosen: Mask) -> Int {
+  claim 0 <= at <= result <= at + width <= hashes.size
+  claim hashes[..result] == (old hashes)[..at] + chosen_from(row, chosen)
+
   store(edit hashes, at, packed(row, chosen))
   at + chosen.count_ones()
 }
 
 // Appends the chosen lanes. The list grows unless it has space for a whole row.
 pub inline fn push(edit hashes: List<u64>, row: Row, chosen: Mask) {
+  claim hashes == old hashes + chosen_from(row, chosen)
+
   size = hashes.size + chosen.count_ones()
   hashes.extend(packed(row, chosen))
   hashes.truncate(size)
