@@ -1,11 +1,6 @@
 // The plain versions of the set operations in merges.stet, which take one hash at a time. They're
 // proved, and only tests call them.
-
-pub spec fn is_ascending(hashes: [u64]) -> Bool {
-  every j in 0..hashes.size {
-    every i in 0..j { hashes[i] < hashes[j] }
-  }
-}
+import ./hash_lists { is_ascending }
 
 spec fn all_before(first: [u64], second: [u64]) -> Bool {
   every a in first {

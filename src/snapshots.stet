@@ -1,9 +1,9 @@
 // A sketch's contents in the form that's quickest to combine.
 import sorted/numbers
 import ./estimates { Estimate }
+import ./hash_lists { is_ascending }
 import ./matching
 import ./merges
-import ./plain_merges { is_ascending }
 import ./sampling { Cutoff, keep_all }
 import ./unions
 

@@ -30,6 +30,8 @@ proof fn lane_is_listed(chosen: Mask, k: Lane) {
   claim rank(chosen, k) <= k by bits
   claim rank(chosen, k + 1) == rank(chosen, k) + Int(has_bit(chosen, k)) by bits
   claim if has_bit(chosen, k) { lanes_of[chosen][rank(chosen, k)] == k }
+
+  prove are_lanes_listed  // The last claim follows from this.
 }
 
 // A mask that comes from a test of each hash chooses what a filter would.
