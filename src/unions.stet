@@ -2,7 +2,10 @@
 //
 // Lay the next 64 of one list against the next 64 of the other, reversed. The lesser of each pair
 // are the lowest 64 of them all, and they rise and then fall, which a bitonic network can sort.
+import ./hash_lists { is_ascending, is_in_order, is_union, none_above, same_members }
 import ./rows { Row, lanes_where, width }
+
+part proofs/bitonic
 
 const step_rows = 8
 const step = step_rows * width
@@ -81,6 +84,8 @@ simd fn merge(left: [u64], right: [u64], wanted: Size, edit merged: List<u64>) -
 }
 
 inline fn row_of(hash_in: fn(Int) -> u64) -> Row {
+  claim every k in 0..width { result[k] == hash_in(k) }
+
   var row = [u64(0); width]
   for k in 0..width { row[k] = hash_in(k) }
   row
@@ -93,6 +98,8 @@ inline fn lesser(a: Row, b: Row) -> Row { row_of(k => min(a[k], b[k])) }
 inline fn greater(a: Row, b: Row) -> Row { row_of(k => max(a[k], b[k])) }
 
 inline fn joined(a: Row, b: Row) -> [u64; 2 * width] {
+  claim result == a + b
+
   var both = [u64(0); 2 * width]
   for k in 0..width { both[k] = a[k] }
   for k in 0..width { both[width + k] = b[k] }
@@ -101,6 +108,9 @@ inline fn joined(a: Row, b: Row) -> [u64; 2 * width] {
 
 // One level of the network, for hashes that are `gap` rows apart.
 inline fn order_rows(edit hashes: [Row; step_rows], gap: Int) {
+  proved require gap == 2 or gap == 4
+  claim is_level(old hashes, hashes, gap)
+
   for pair in 0..step_rows / 2 {
     r = pair / gap * 2 * gap + pair % gap
     (hashes[r], hashes[r + gap]) =
@@ -111,14 +121,28 @@ inline fn order_rows(edit hashes: [Row; step_rows], gap: Int) {
 // The network's last four levels. Each interleaves the two rows, which brings the next level's
 // pairs into line, and the fourth leaves them in order.
 inline fn sorted_pair(first: Row, second: Row) -> (Row, Row) {
+  proved require is_bitonic(first + second)
+  claim is_in_order(result.0 + result.1) and same_members(result.0 + result.1, first + second)
+
   var a = first, b = second
-  for _ in 0..4 {
-    both = joined(lesser(a, b), greater(a, b))
-    a = row_of(k => both[k / 2 + k % 2 * width])
-    b = row_of(k => both[width / 2 + k / 2 + k % 2 * width])
+  proof starts_as_one_group(a + b)
+  for _level in 0..4 {
+    invariant is_in_groups(a + b, 1 << _level) and same_members(a + b, first + second)
+
+    spec before = a + b
+    (a, b) = interleaved(a, b)
+    proof splits_groups(before, a + b, 1 << _level)
   }
 
+  proof ends_in_order(a + b)
   (a, b)
+}
+
+inline fn interleaved(a: Row, b: Row) -> (Row, Row) {
+  claim is_interleaved(a + b, result.0 + result.1)
+
+  both = joined(lesser(a, b), greater(a, b))
+  (row_of(k => both[k / 2 + k % 2 * width]), row_of(k => both[width / 2 + k / 2 + k % 2 * width]))
 }
 
 // Appends the hashes that differ from the one before them.
