@@ -114,6 +114,67 @@ spec fn is_level(before: [Row; step_rows], after: [Row; step_rows], gap: Int) ->
   }
 }
 
+// A step's hashes, row after row.
+spec fn flat(hashes: [Row; step_rows]) -> [u64] {
+  opaque
+
+  claim result.size == step
+  claim every p in 0..step { result[p] == hashes[p / width][p % width] }
+
+  range_list(0, step).map(p => hashes[p / width][p % width])
+}
+
+// Each pair of rows is bitonic, and has no hash that's above one in a later pair.
+spec fn is_in_pairs(hashes: [u64]) -> Bool {
+  hashes.size == step
+    and is_bitonic(hashes[..16])
+    and none_above(hashes[..16], hashes[16..])
+    and is_bitonic(hashes[16..32])
+    and none_above(hashes[16..32], hashes[32..])
+    and is_bitonic(hashes[32..48])
+    and none_above(hashes[32..48], hashes[48..])
+    and is_bitonic(hashes[48..])
+}
+
+proof fn splits_in_four(start: [Row; step_rows], halved: [Row; step_rows], end: [Row; step_rows]) {
+  require is_bitonic(flat(start)), is_level(start, halved, 4), is_level(halved, end, 2)
+  claim is_in_pairs(flat(end)) and same_members(flat(end), flat(start))
+
+  (a, b, c) = (flat(start), flat(halved), flat(end))
+  prove is_split(a, b[..32], b[32..])
+  prove is_split(b[..32], c[..16], c[16..32])
+  prove is_split(b[32..], c[32..48], c[48..])
+  splits_twice(a, b[..32], b[32..], c)
+}
+
+proof fn splits_twice(start: [u64], lows: [u64], highs: [u64], end: [u64]) {
+  require end.size == step, is_bitonic(start), is_split(start, lows, highs)
+  require is_split(lows, end[..16], end[16..32]), is_split(highs, end[32..48], end[48..])
+  claim is_in_pairs(end)
+  claim same_members(end, start)
+
+  splits_in_two(start, lows, highs)
+  splits_in_two(lows, end[..16], end[16..32])
+  splits_in_two(highs, end[32..48], end[48..])
+  split_keeps_members(start, lows, highs)
+  split_keeps_members(lows, end[..16], end[16..32])
+  split_keeps_members(highs, end[32..48], end[48..])
+  prove same_members(end[..32], lows) and same_members(end[32..], highs)
+  prove none_above(end[..32], end[32..])
+}
+
+proof fn takes_pair(hashes: [Row; step_rows], pair: Int) {
+  require is_in_pairs(flat(hashes)), 0 <= pair < step_rows / 2
+
+  spec (all, at, both) = (flat(hashes), pair * 2 * width, hashes[2 * pair] + hashes[2 * pair + 1])
+  claim is_bitonic(both) and none_above(both, all[at + 2 * width..])
+  claim is_union(all[..at + 2 * width], all[..at], both)
+  claim is_union(all[at..], both, all[at + 2 * width..])
+
+  prove both == all[at..at + 2 * width]
+  prove is_bitonic(both) and none_above(both, all[at + 2 * width..]) by { cases pair }
+}
+
 // The lesser and the greater of each pair from two rows are side by side.
 spec fn is_interleaved(before: [u64], after: [u64]) -> Bool {
   before.size == 2 * width and after.size == 2 * width and every p in 0..2 * width {
