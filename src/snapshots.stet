@@ -9,8 +9,8 @@ import ./unions
 
 // A sample of an audience: its hashes that are below the cutoff, in ascending order.
 pub type Snapshot { pub readonly hashes: List<u64>, pub readonly cutoff: Cutoff }
-  tested claim is_ascending(@hashes)
-  tested claim every hash in @hashes { hash < @cutoff }
+  claim is_ascending(@hashes)
+  claim every hash in @hashes { hash < @cutoff }
 
 pub fn from_sorted(take hashes: List<u64>, cutoff: Cutoff) -> Snapshot {
   require every i in 1..hashes.size { hashes[i - 1] < hashes[i] }
@@ -30,7 +30,7 @@ pub fn Snapshot.estimate(self) -> Estimate {
 // The visitors who are in either audience.
 pub fn Snapshot.union(self, other: Snapshot) -> Snapshot {
   claim result.cutoff == min(@cutoff, other.cutoff)
-  tested claim every hash: u64 {
+  claim every hash: u64 {
     result.hashes.has(hash)
       == (hash < result.cutoff and (@hashes.has(hash) or other.hashes.has(hash)))
   }
@@ -42,7 +42,7 @@ pub fn Snapshot.union(self, other: Snapshot) -> Snapshot {
 // The visitors who are in both audiences.
 pub fn Snapshot.intersection(self, other: Snapshot) -> Snapshot {
   claim result.cutoff == min(@cutoff, other.cutoff)
-  tested claim every hash: u64 {
+  claim every hash: u64 {
     result.hashes.has(hash)
       == (hash < result.cutoff and @hashes.has(hash) and other.hashes.has(hash))
   }
@@ -54,7 +54,7 @@ pub fn Snapshot.intersection(self, other: Snapshot) -> Snapshot {
 // The visitors who are in this audience, and not in the other.
 pub fn Snapshot.difference(self, other: Snapshot) -> Snapshot {
   claim result.cutoff == min(@cutoff, other.cutoff)
-  tested claim every hash: u64 {
+  claim every hash: u64 {
     result.hashes.has(hash)
       == (hash < result.cutoff and @hashes.has(hash) and not other.hashes.has(hash))
   }
@@ -68,7 +68,7 @@ pub fn Snapshot.difference(self, other: Snapshot) -> Snapshot {
 pub fn Snapshot.union_of(audiences: [Snapshot]) -> Snapshot {
   claim every audience in audiences { result.cutoff <= audience.cutoff }
   claim result.cutoff == keep_all or any audience in audiences { result.cutoff == audience.cutoff }
-  tested claim every hash: u64 {
+  claim every hash: u64 {
     result.hashes.has(hash)
       == (hash < result.cutoff and any audience in audiences { audience.hashes.has(hash) })
   }
@@ -83,8 +83,8 @@ pub fn Snapshot.union_of(audiences: [Snapshot]) -> Snapshot {
 
 // Its hashes that are below this cutoff.
 internal fn Snapshot.below(self, cutoff: Cutoff) -> [u64] {
-  tested claim is_ascending(result)
-  tested claim every hash: u64 { result.has(hash) == (hash < cutoff and @hashes.has(hash)) }
+  claim is_ascending(result)
+  claim every hash: u64 { result.has(hash) == (hash < cutoff and @hashes.has(hash)) }
 
   if cutoff >= @cutoff { return @hashes }
   @hashes[..matching.count_up_to(@hashes, u64(cutoff - 1))]
