@@ -27,3 +27,40 @@ pub spec fn same_members(a: [u64], b: [u64]) -> Bool {
 pub spec fn is_union(both: [u64], a: [u64], b: [u64]) -> Bool {
   every hash: u64 { both.has(hash) == (a.has(hash) or b.has(hash)) }
 }
+
+pub spec fn has_no_repeats(hashes: [u64]) -> Bool {
+  every j in 0..hashes.size {
+    every i in 0..j { hashes[i] != hashes[j] }
+  }
+}
+
+// The list has each of the set's hashes once, and nothing else.
+pub spec fn lists_once(hashes: [u64], set: SpecSet<u64>) -> Bool {
+  has_no_repeats(hashes) and every hash: u64 { hashes.has(hash) == set.has(hash) }
+}
+
+pub proof fn list_has_sets_size(hashes: [u64], set: SpecSet<u64>) {
+  require lists_once(hashes, set)
+  claim hashes.size == set.size()
+
+  pigeonhole(hashes, hash => hash, set.keys())
+  pigeonhole(set.keys(), hash => hash, hashes)
+}
+
+pub proof fn subset_is_no_larger(part: SpecSet<u64>, whole: SpecSet<u64>) {
+  require every hash: u64 {
+    if part.has(hash) { whole.has(hash) }
+  }
+
+  claim part.size() <= whole.size()
+
+  pigeonhole(part.keys(), hash => hash, whole.keys())
+}
+
+pub proof fn same_sets_have_one_size(a: SpecSet<u64>, b: SpecSet<u64>) {
+  require every hash: u64 { a.has(hash) == b.has(hash) }
+  claim a.size() == b.size()
+
+  subset_is_no_larger(a, b)
+  subset_is_no_larger(b, a)
+}

@@ -3,8 +3,11 @@
 // The slots come in buckets of eight, which are searched whole, without a branch for each slot. A
 // hash goes in the bucket that its low bits choose (a cutoff makes the high ones zero), or if
 // that's full, in the next that isn't. It can be in any slot of its bucket.
+import ./hash_lists { has_no_repeats, lists_once }
 import ./rows { Mask, Row, lanes_where, width }
 import ./sampling { Cutoff, keep_all }
+
+part proofs/probing
 
 // Marks an empty slot. It's also one visitor's hash, which is kept in `has_marker` instead.
 const empty: u64 = 0xffff_ffff_ffff_ffff
@@ -18,14 +21,50 @@ pub type HashTable {
   pub readonly capacity: Size,
   pub readonly size: Size = 0,
 } where buckets.size >= 1
+  claim is_sound(@buckets)
+  claim @size == contents(@buckets).size() + Int(@has_marker)
+  claim @size <= @capacity
+  // It has from two to four slots for each hash that it can hold, or else a single bucket.
+  claim 2 * @capacity <= @buckets.size * width <= max(4 * @capacity - 1, width)
 
-pub fn HashTable.new(capacity: Size) -> HashTable {
-  var count = 1
-  while count * width < 2 * capacity { count *= 2 }
-  HashTable { buckets: List.filled(count, [empty; width]), capacity }
+// The hashes that it holds.
+pub spec fn HashTable.held(self) -> SpecSet<u64> {
+  opaque
+
+  claim result.size() == @size
+  claim every hash: u64 {
+    result.has(hash) == if hash == empty { @has_marker } else { holds(@buckets, hash) }
+  }
+
+  if @has_marker { contents(@buckets).with_key(empty) } else { contents(@buckets) }
 }
 
-inline fn slots_with(bucket: Bucket, hash: u64) -> Mask { lanes_where(k => bucket[k] == hash) }
+pub fn HashTable.new(capacity: Size) -> HashTable {
+  claim result.capacity == capacity and result.size == 0
+  claim every hash: u64 { not result.held().has(hash) }
+
+  var count = 1
+  while count * width < 2 * capacity {
+    invariant is_power_of_two(count) and count * width <= max(4 * capacity - 1, width)
+
+    proof doubles_power(count)
+    count *= 2
+  }
+
+  buckets = List.filled(count, [empty; width])
+  proof starts_empty(buckets)
+  HashTable { buckets, capacity }
+}
+
+inline fn slots_with(bucket: Bucket, hash: u64) -> Mask {
+  claim every k in 0..width { has_bit(result, k) == (bucket[k] == hash) }
+  claim (result != 0) == bucket.has(hash)
+  claim if result != 0 { is_first(bucket, hash, result.trailing_zeros()) }
+
+  slots = lanes_where(k => bucket[k] == hash)
+  proof finds_first_bit(slots)
+  slots
+}
 
 inline fn is_full(bucket: Bucket) -> Bool { slots_with(bucket, empty) == 0 }
 
@@ -38,27 +77,44 @@ type Place { bucket: Int, slot: Int, is_held: Bool }
 // Whether a hash is held can't be predicted, so the only branch is for a full bucket without it.
 inline fn probe(buckets: [Bucket], hash: u64) -> Place {
   require buckets.size >= 1
+  proved require is_power_of_two(buckets.size)
+  claim is_end_of_probe(buckets, hash, result)
 
   var at = home_of(hash, buckets.size)
+  prove at == home(hash, buckets.size) by { unfold home(hash, buckets.size) }
   loop {
+    invariant 0 <= at < buckets.size and passes_to(buckets, hash, at)
+
     (held, free) = (slots_with(buckets[at], hash), slots_with(buckets[at], empty))
     slots = if held != 0 { held } else { free }
     if slots != 0 {
       return Place { bucket: at, slot: slots.trailing_zeros(), is_held: held != 0 }
     }
 
+    proof mask_wraps(at + 1, buckets.size)
     at = (at + 1) & (buckets.size - 1)
   }
 }
 
 pub inline fn HashTable.has(self, hash: u64) -> Bool {
-  if hash == empty { @has_marker } else { probe(@buckets, hash).is_held }
+  claim result == @held().has(hash)
+
+  if hash == empty { return @has_marker }
+  place = probe(@buckets, hash)
+  proof probe_decides(@buckets, hash, place)
+  place.is_held
 }
 
 // Adds hashes in order, and stops before a new one that there's no room for. Returns how many of
 // them it got through.
 pub simd fn HashTable.add_while_room(edit self, hashes: [u64]) -> Size {
   claim result <= hashes.size
+  claim every hash: u64 {
+    @held().has(hash) == ((old self).held().has(hash) or hashes[..result].has(hash))
+  }
+
+  claim if result < hashes.size { @size == @capacity and not @held().has(hashes[result]) }
+  claim @size <= old @size + result and @capacity == old @capacity
 
   edit buckets = @buckets[..]
 
@@ -67,6 +123,15 @@ pub simd fn HashTable.add_while_room(edit self, hashes: [u64]) -> Size {
 
   var room = @capacity - @size, done = 0
   while done < hashes.size {
+    invariant 0 <= done <= hashes.size and is_sound(buckets)
+    invariant 0 <= room and @capacity - @size - done <= room
+    invariant room == @capacity - contents(buckets).size() - Int(@has_marker)
+    invariant @has_marker == (old @has_marker or hashes[..done].has(empty))
+    invariant every other: u64 {
+      other == empty
+        or holds(buckets, other) == (holds(old @buckets, other) or hashes[..done].has(other))
+    }
+
     hash = hashes[done]
     if hash == empty {
       if not @has_marker and room == 0 { break }
@@ -75,12 +140,10 @@ pub simd fn HashTable.add_while_room(edit self, hashes: [u64]) -> Size {
     } else {
       // A hash that's already held is stored over itself, which takes less time than a branch.
       place = probe(buckets, hash)
+      proof probe_decides(buckets, hash, place)
       if room < Int(not place.is_held) { break }
       room -= Int(not place.is_held)
-      edit bucket = buckets[place.bucket]
-      for k in 0..width {
-        bucket[k] = if k == place.slot { hash } else { bucket[k] }
-      }
+      store(edit buckets, hash, place)
     }
 
     done += 1
@@ -88,6 +151,23 @@ pub simd fn HashTable.add_while_room(edit self, hashes: [u64]) -> Size {
 
   @size = @capacity - room
   done
+}
+
+inline fn store(edit buckets: [Bucket], hash: u64, place: Place) {
+  proved require hash != empty and is_sound(buckets) and is_end_of_probe(buckets, hash, place)
+  claim is_sound(buckets)
+  claim every other: u64 {
+    holds(buckets, other) == (other == hash or holds(old buckets, other))
+  }
+
+  claim contents(buckets).size() == contents(old buckets).size() + Int(not place.is_held)
+
+  edit bucket = buckets[place.bucket]
+  for k in 0..width {
+    bucket[k] = if k == place.slot { hash } else { bucket[k] }
+  }
+
+  proof stores_hash(old buckets, buckets, hash, place)
 }
 
 // Makes sure of room for `more` new hashes, by moving to a larger table if it has to.
