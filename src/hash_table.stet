@@ -7,7 +7,7 @@ import ./hash_lists { has_no_repeats, lists_once }
 import ./rows { Mask, Row, lanes_where, width }
 import ./sampling { Cutoff, keep_all }
 
-part proofs/probing
+part proofs/probing, proofs/rebuilding
 
 // Marks an empty slot. It's also one visitor's hash, which is kept in `has_marker` instead.
 const empty: u64 = 0xffff_ffff_ffff_ffff
@@ -172,6 +172,9 @@ inline fn store(edit buckets: [Bucket], hash: u64, place: Place) {
 
 // Makes sure of room for `more` new hashes, by moving to a larger table if it has to.
 pub fn HashTable.reserve(edit self, more: Size) {
+  claim @size + more <= @capacity
+  claim every hash: u64 { @held().has(hash) == (old self).held().has(hash) }
+
   if @size + more <= @capacity { return }
   hashes = @list()
   self = HashTable.new(2 * (@size + more))
@@ -180,55 +183,111 @@ pub fn HashTable.reserve(edit self, more: Size) {
 
 // Discards the hashes that aren't below the cutoff, and closes the gaps in place.
 pub fn HashTable.keep_below(edit self, cutoff: Cutoff) {
+  claim every hash: u64 {
+    @held().has(hash) == (hash < cutoff and (old self).held().has(hash))
+  }
+
+  claim @capacity == old @capacity
+
   if cutoff == keep_all { return }
   @has_marker = false
   @size = rebuild(edit @buckets, u64(cutoff))
+  proof hash_lists.subset_is_no_larger(contents(@buckets), contents(old @buckets))
 }
 
 // Returns how many hashes are left.
 simd fn rebuild(edit buckets: [Bucket], cutoff: u64) -> Size {
   require buckets.size >= 1
+  proved require is_sound(buckets)
+  claim is_sound(buckets) and result == contents(buckets).size()
+  claim every hash: u64 {
+    holds(buckets, hash) == (hash < cutoff and holds(old buckets, hash))
+  }
 
   // No probe passes a bucket that has room. So if we start just after one, and put the hashes back
   // in order, each lands at or before its old bucket, having passed only those that are settled.
   last = buckets.find_where(bucket => not is_full(bucket)) else panic("half the slots are empty")
+  spec job = Rebuild { start: old buckets, last, cutoff }
+  proof starts_rebuild(job)
   var kept = 0, may_hold_overflow = false
-  for step in 1..=buckets.size {
-    at = (last + step) & (buckets.size - 1)
+  for done in 0..buckets.size {
+    invariant job.has_settled(buckets, done, []) and kept == job.kept_by(done).size
+    invariant may_hold_overflow == job.follows_full_bucket(done)
+
+    proof mask_wraps(last + 1 + done, buckets.size)
+    at = (last + 1 + done) & (buckets.size - 1)
+    proof is_untouched(job, buckets, done)
+    spec before = buckets
     hashes = rows.load(buckets[at], 0)
-    kept += lanes_where(k => hashes[k] < cutoff).count_ones()
+    kept += slots_below(hashes, cutoff).count_ones()
     if may_hold_overflow {
       buckets[at] = [empty; width]
-      put_back(edit buckets, hashes, cutoff)
+      proof clears_bucket(job, before, buckets, done)
+      put_back(edit buckets, hashes, cutoff, proof_only(job), proof_only(done))
     } else {
       for k in 0..width {
         buckets[at][k] = if hashes[k] < cutoff { hashes[k] } else { empty }
       }
+
+      proof thins_bucket(job, before, buckets, done)
     }
 
     may_hold_overflow = is_full(hashes)
   }
 
+  proof ends_rebuild(job, buckets)
   kept
 }
 
-inline fn put_back(edit buckets: [Bucket], hashes: Row, cutoff: u64) {
+inline fn slots_below(bucket: Bucket, cutoff: u64) -> Mask {
+  claim rows.chosen_from(bucket, result) == kept_from(bucket, cutoff)
+  claim result.count_ones() == kept_from(bucket, cutoff).size
+
+  slots = lanes_where(k => bucket[k] < cutoff)
+  proof rows.chosen_by_test(bucket, slots, hash => hash < cutoff)
+  proof rows.counts_chosen(bucket, slots)
+  slots
+}
+
+inline fn put_back(
+  edit buckets: [Bucket],
+  hashes: Row,
+  cutoff: u64,
+  job: ProofOnly<Rebuild>,
+  done: ProofOnly<Int>,
+) {
+  proved require cutoff == job.cutoff and 0 <= done < buckets.size
+  proved require job.is_refilling(buckets, done, kept_from(hashes, cutoff), 0)
+  claim job.has_settled(buckets, done + 1, [])
+
   var kept = [empty; width]
-  count = rows.pack(edit kept, 0, hashes, lanes_where(k => hashes[k] < cutoff))
-  for hash in kept[..count] {
+  count = rows.pack(edit kept, 0, hashes, slots_below(hashes, cutoff))
+  for _placed, hash in kept[..count] {
+    invariant job.is_refilling(buckets, done, kept_from(hashes, cutoff)[_placed..], _placed)
+
+    spec before = buckets
     place = probe(buckets, hash)
     buckets[place.bucket][place.slot] = hash
+    proof puts_one_back(job, before, buckets, done, kept_from(hashes, cutoff), _placed, place)
   }
 }
 
 // The hashes, in no order, in a list that has space for `spare` more.
 pub simd fn HashTable.list(self, spare: Size = 0) -> List<u64> {
+  claim lists_once(result, @held()) and result.size == @size
+
   var hashes = List.filled(@size + max(spare, width), empty), size = 0
-  for bucket in @buckets {
-    size = rows.pack(edit hashes, size, rows.load(bucket, 0), ~slots_with(bucket, empty))
+  for _at, bucket in @buckets {
+    invariant 0 <= size <= hashes.size and has_no_repeats(hashes[..size])
+    invariant every hash: u64 { hashes[..size].has(hash) == holds(@buckets[.._at], hash) }
+
+    free = slots_with(bucket, empty)
+    proof lists_bucket(@buckets, _at, hashes[..size], free)
+    size = rows.pack(edit hashes, size, rows.load(bucket, 0), ~free)
   }
 
   hashes.truncate(size)
   if @has_marker { hashes.push(empty) }
+  proof hash_lists.list_has_sets_size(hashes, @held())
   hashes
 }
