@@ -64,3 +64,13 @@ pub proof fn same_sets_have_one_size(a: SpecSet<u64>, b: SpecSet<u64>) {
   subset_is_no_larger(a, b)
   subset_is_no_larger(b, a)
 }
+
+pub proof fn grows_by_at_most(before: SpecSet<u64>, added: [u64], after: SpecSet<u64>) {
+  require every hash: u64 {
+    if after.has(hash) { before.has(hash) or added.has(hash) }
+  }
+
+  claim after.size() <= before.size() + added.size
+
+  pigeonhole(after.keys(), hash => hash, before.keys() + added)
+}

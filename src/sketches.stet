@@ -1,8 +1,10 @@
 // Counts one campaign's visitors in a fixed amount of memory.
 import sorted/numbers
 import ./estimates { Estimate }
+import ./hash_lists { is_ascending, lists_once }
 import ./hash_table { HashTable }
 import ./rows { lanes_where, width }
+import ./samples { cutoff_for, cutoff_from, hashes_of, sample_of, true_count }
 import ./sampling { Cutoff, hash_of, keep_all }
 import ./snapshots { Snapshot }
 
@@ -29,13 +31,32 @@ pub type Sketch {
   queue: [u64; max_queued + width],
   hashes: HashTable,
   pub readonly cutoff: Cutoff,
+  pub readonly visits: ProofOnly<List<u64>> = proof_only([]),  // All so far. It takes no memory.
 }
+  // Its cutoff has fallen no further than it had to.
+  claim @cutoff == cutoff_for(@visits, @hashes.capacity)
+  // It has the hash of every visitor below its cutoff, and no others.
+  claim have_between_them(@hashes, @queue[..@queued], sample_of(@visits, @cutoff))
+  claim @queued <= @queue_limit <= @hashes.capacity - @hashes.size
+  claim @highest == @cutoff - 1
+
+spec fn have_between_them(hashes: HashTable, queue: [u64], sample: SpecSet<u64>) -> Bool {
+  every hash: u64 {
+    sample.has(hash) == (hashes.held().has(hash) or queue.has(hash))
+  }
+}
+
+pub spec fn Sketch.capacity(self) -> Int { @hashes.capacity }
+
+pub spec fn Sketch.sampled(self) -> SpecSet<u64> { sample_of(@visits, @cutoff) }
 
 // Makes a sketch that counts up to `capacity` different visitors exactly, and estimates from there.
 // It takes 16 bytes for each, after rounding the capacity up to a power of two, and 650 bytes more.
 pub fn Sketch.new(capacity: Capacity = 4096) -> Sketch {
   claim result.cutoff == keep_all
+  claim result.visits.is_empty() and result.capacity() == capacity
 
+  proof samples.is_exact_while_all_fit([], capacity)
   Sketch {
     queue_limit: min(capacity, max_queued),
     highest: u64.max_value(),
@@ -49,86 +70,199 @@ pub fn Sketch.new(capacity: Capacity = 4096) -> Sketch {
 pub inline fn Sketch.add(edit self, visitor: u64) {
   claim never allocates
   claim @cutoff <= old @cutoff
+  claim @visits == old @visits + [visitor] and @capacity() == (old self).capacity()
+
+  // The cutoff stays put while there's room.
+  claim if (old self).sampled().size() < @capacity() { @cutoff == old @cutoff }
+
+  // A known or unsampled visitor changes nothing that an answer depends on.
+  claim if (old @visits).has(visitor) or hash_of(visitor) >= old @cutoff {
+    @cutoff == old @cutoff and @sampled() == (old self).sampled()
+  }
+
+  proof samples.one_more_visit(@visits, visitor, @capacity())
 
   // Whether a visitor is sampled can't be predicted. So every hash is stored, with no branch.
   hash = hash_of(visitor)
   @queue[@queued] = hash
-  @grow_queue_to(@queued + Int(hash <= @highest))
+  @grow_queue_to(@queued + Int(hash <= @highest), proof_only([visitor]))
 }
 
 // Has the same effect as calling `add` on each visitor, and is faster.
 pub simd fn Sketch.add_all(edit self, visitors: [u64]) {
   claim never allocates
   claim @cutoff <= old @cutoff
+  claim @visits == old @visits + visitors and @capacity() == (old self).capacity()
 
   var at = 0
   while at + width <= visitors.size {
+    invariant 0 <= at <= visitors.size and @visits == old @visits + visitors[..at]
+    invariant @cutoff <= old @cutoff and @capacity() == (old self).capacity()
+
     visitors.prefetch(at + read_ahead)
     var hashes = rows.load(visitors, at)
     for k in 0..width { hashes[k] = hash_of(hashes[k]) }
     sampled = lanes_where(k => hashes[k] <= @highest)
-    @grow_queue_to(rows.pack(edit @queue, @queued, hashes, sampled))
+    spec more = visitors[at..at + width]
+    prove hashes == hashes_of(more)
+    proof queues_sampled(@visits, more, @cutoff, sampled)
+    size = rows.pack(edit @queue, @queued, hashes, sampled)
+    @grow_queue_to(size, proof_only(more))
     at += width
   }
 
-  for visitor in visitors[at..] { @add(visitor) }
+  for _done, visitor in visitors[at..] {
+    invariant @visits == old @visits + visitors[..at + _done]
+    invariant @cutoff <= old @cutoff and @capacity() == (old self).capacity()
+
+    @add(visitor)
+  }
 }
 
-inline fn Sketch.grow_queue_to(edit self, size: Int) {
-  if size <= @queue_limit { @queued = size } else { @empty_queue(size) }
+// The sampled hashes of `more` visits have been written to the queue, which now ends at `size`.
+spec fn Sketch.has_queued(self, size: Int, more: [u64]) -> Bool {
+  0 <= size <= @queue.size
+    and have_between_them(@hashes, @queue[..size], sample_of(@visits + more, @cutoff))
+}
+
+inline fn Sketch.grow_queue_to(edit self, size: Int, more: ProofOnly<List<u64>>) {
+  proved require @has_queued(size, more)
+  claim @cutoff <= old @cutoff
+  claim @visits == old @visits + more and @capacity() == (old self).capacity()
+
+  if size <= @queue_limit {
+    proof samples.cutoff_resumes(@visits, more, @capacity(), keep_all)
+    proof hash_lists.grows_by_at_most(
+      @hashes.held(),
+      @queue[..size],
+      sample_of(@visits + more, @cutoff),
+    )
+    @queued = size
+    @visits = proof_only(@visits + more)
+  } else {
+    @empty_queue(size, more)
+  }
 }
 
 // Moves the queue's first `size` hashes into the table. Being `simd` also keeps it from being
 // inlined into the caller's loop.
-simd fn Sketch.empty_queue(edit self, size: Int) {
+simd fn Sketch.empty_queue(edit self, size: Int, more: ProofOnly<List<u64>>) {
+  proved require @has_queued(size, more)
   claim @cutoff <= old @cutoff
+  claim @visits == old @visits + more and @capacity() == (old self).capacity()
 
+  spec visits = @visits + more
+  spec capacity = @capacity()
+  proof samples.cutoff_resumes(@visits, more, capacity, keep_all)
   var waiting = size
   loop {
+    invariant 0 <= waiting <= size and @hashes.capacity == capacity
+    invariant @highest == @cutoff - 1 and @cutoff <= old @cutoff
+    invariant have_between_them(@hashes, @queue[..waiting], sample_of(visits, @cutoff))
+    invariant cutoff_from(@cutoff, visits, capacity) == cutoff_for(visits, capacity)
+
     done = @hashes.add_while_room(@queue[..waiting])
+    prove have_between_them(@hashes, @queue[done..waiting], sample_of(visits, @cutoff))
     if done == waiting { break }
+    proof hash_lists.subset_is_no_larger(
+      @hashes.held().with_key(@queue[done]),
+      sample_of(visits, @cutoff),
+    )
+    prove sample_of(visits, @cutoff).size() > capacity
 
     // A lower cutoff may free no slot, or may rule out the hash that didn't fit.
     @cutoff = sampling.lowered(@cutoff)
     @highest = u64(@cutoff - 1)
     @hashes.keep_below(@cutoff)
-    var kept = 0
-    for at in done..waiting {
-      hash = @queue[at]
-      @queue[kept] = hash
-      kept += Int(hash <= @highest)
-    }
-
-    waiting = kept
+    waiting = keep_waiting(edit @queue, done, waiting, @highest)
   }
 
+  proof hash_lists.subset_is_no_larger(sample_of(visits, @cutoff), @hashes.held())
   @queued = 0
   @queue_limit = min(@hashes.capacity - @hashes.size, max_queued)
+  @visits = proof_only(visits)
+}
+
+// Moves the hashes in `from..to` that are still sampled to the front, and returns their number.
+inline fn keep_waiting(edit queue: [u64], from: Int, to: Int, highest: u64) -> Int {
+  proved require 0 <= from <= to <= queue.size
+  claim 0 <= result <= to - from
+  claim queue[..result] == (old queue)[from..to].filter(hash => hash <= highest)
+
+  var kept = 0
+  for at in from..to {
+    invariant 0 <= kept <= at - from and queue[at..] == (old queue)[at..]
+    invariant queue[..kept] == (old queue)[from..at].filter(each => each <= highest)
+
+    hash = queue[at]
+    queue[kept] = hash
+    kept += Int(hash <= highest)
+  }
+
+  kept
 }
 
 // The queue's hashes that aren't in the table, each once.
 simd fn Sketch.new_in_queue(self) -> List<u64> {
+  claim lists_once(result, @sampled().difference(@hashes.held()))
+  claim @hashes.size + result.size == @sampled().size()
+
   var hashes = @queue[..@queued].filter(hash => not @hashes.has(hash))
+  prove every hash: u64 {
+    hashes.has(hash) == (@sampled().has(hash) and not @hashes.held().has(hash))
+  }
+
   numbers.sort_u64s(edit hashes)
   hashes.dedup()
+  prove is_ascending(hashes)
+  prove every hash: u64 {
+    hashes.has(hash) == (@sampled().has(hash) and not @hashes.held().has(hash))
+  }
+
+  proof hash_lists.list_has_sets_size(@hashes.held().keys() + hashes, @sampled())
   hashes
 }
 
 // How many different visitors it has seen.
 pub fn Sketch.estimate(self) -> Estimate {
-  claim result.samples == @hashes.size + @new_in_queue().size
+  claim result.samples == @sampled().size()
+  claim identical(result, estimates.from_samples(result.samples, @cutoff))
   claim (result.quality is :exact) == (@cutoff == keep_all)
 
+  // It's called exact just while all of the visitors fit, and then it's their true number.
+  claim (result.quality is :exact) == (true_count(@visits) <= @capacity())
+  claim if result.quality is :exact {
+    result.samples == true_count(@visits) and identical(result.visitors, F64(result.samples))
+  }
+
+  proof samples.is_exact_while_all_fit(@visits, @capacity())
   estimates.from_samples(@hashes.size + @new_in_queue().size, @cutoff)
 }
 
 // Copies what the sketch holds now, to be combined with others. The sketch can go on counting.
 pub fn Sketch.snapshot(self) -> Snapshot {
   claim result.cutoff == @cutoff
+  claim every hash: u64 { result.hashes.has(hash) == @sampled().has(hash) }
+  claim result.hashes.size == @sampled().size()
 
   new_hashes = @new_in_queue()
   var hashes = @hashes.list(spare: new_hashes.size)
   hashes.extend(new_hashes)
+  prove lists_once(hashes, @sampled())
   numbers.sort_u64s(edit hashes)
+
+  // So the checks in `from_sorted` can't fail.
+  prove is_ascending(hashes) and every hash in hashes { hash < @cutoff }
   snapshots.from_sorted(hashes, @cutoff)
+}
+
+proof fn queues_sampled(visits: [u64], more: [u64], cutoff: Int, sampled: rows.Mask) {
+  require every k in 0..more.size { has_bit(sampled, k) == (hashes_of(more)[k] < cutoff) }
+  claim every hash: u64 {
+    sample_of(visits + more, cutoff).has(hash)
+      == (sample_of(visits, cutoff).has(hash)
+        or rows.chosen_from(hashes_of(more), sampled).has(hash))
+  }
+
+  rows.chosen_by_test(hashes_of(more), sampled, hash => hash < cutoff)
 }

@@ -1,0 +1,94 @@
+// What a sketch should hold, given its capacity and every visit that it has seen. Only claims use
+// this, so it says nothing of tables or queues.
+import ./hash_lists { same_members }
+import ./sampling { hash_of, keep_all }
+
+// The visitors' hashes that are below the cutoff.
+pub spec fn sample_of(visits: [u64], cutoff: Int) -> SpecSet<u64> {
+  opaque
+
+  claim every hash: u64 {
+    result.has(hash) == (hash < cutoff and hashes_of(visits).has(hash))
+  }
+
+  SpecSet.of(hashes_of(visits)).filter(hash => hash < cutoff)
+}
+
+pub spec fn hashes_of(visits: [u64]) -> [u64] { visits.map(visitor => hash_of(visitor)) }
+
+// The first cutoff at which the sample fits, going down by a quarter each time.
+pub spec fn cutoff_for(visits: [u64], capacity: Int) -> Int {
+  cutoff_from(keep_all, visits, capacity)
+}
+
+pub spec fn cutoff_from(start: Int, visits: [u64], capacity: Int) -> Int {
+  decreases max(start, 0)
+  claim result <= start
+  claim result <= 1 or sample_of(visits, result).size() <= capacity
+
+  if start <= 1 or sample_of(visits, start).size() <= capacity { return start }
+  cutoff_from(start * 3 / 4, visits, capacity)
+}
+
+// How many different visitors there are.
+pub spec fn true_count(visits: [u64]) -> Int { SpecSet.of(visits).size() }
+
+// Nothing is discarded until there are more visitors than the capacity.
+pub proof fn is_exact_while_all_fit(visits: [u64], capacity: Int) {
+  claim sample_of(visits, keep_all).size() == true_count(visits)
+  claim (cutoff_for(visits, capacity) == keep_all) == (true_count(visits) <= capacity)
+
+  visitors = SpecSet.of(visits).keys()
+  prove every j in 0..visitors.size {
+    every i in 0..j { hash_of(visitors[i]) != hash_of(visitors[j]) }
+  } by {
+    sampling.no_two_share_a_hash(visitors[i], visitors[j])
+  }
+
+  same_visitors_have_one_sample(visitors, visits, keep_all)
+  hash_lists.list_has_sets_size(hashes_of(visitors), sample_of(visits, keep_all))
+}
+
+// Neither the order of the visits nor their repeats matter.
+pub proof fn same_visitors_have_one_sample(a: [u64], b: [u64], cutoff: Int) {
+  require same_members(a, b)
+  claim same_members(hashes_of(a), hashes_of(b))
+  claim sample_of(a, cutoff).size() == sample_of(b, cutoff).size()
+
+  prove same_members(hashes_of(a), hashes_of(b))
+
+  hash_lists.same_sets_have_one_size(sample_of(a, cutoff), sample_of(b, cutoff))
+}
+
+pub proof fn same_visitors_have_one_cutoff(a: [u64], b: [u64], capacity: Int, start: Int) {
+  require same_members(a, b)
+  decreases max(start, 0)
+  claim cutoff_from(start, a, capacity) == cutoff_from(start, b, capacity)
+
+  same_visitors_have_one_sample(a, b, start)
+  if start > 1 { same_visitors_have_one_cutoff(a, b, capacity, start * 3 / 4) }
+}
+
+// A cutoff that was too high stays too high, so a sketch can go on from the one that it has.
+pub proof fn cutoff_resumes(visits: [u64], more: [u64], capacity: Int, start: Int) {
+  decreases max(start, 0)
+  claim cutoff_from(start, visits + more, capacity)
+    == cutoff_from(cutoff_from(start, visits, capacity), visits + more, capacity)
+
+  hash_lists.subset_is_no_larger(sample_of(visits, start), sample_of(visits + more, start))
+  if start > 1 { cutoff_resumes(visits, more, capacity, start * 3 / 4) }
+}
+
+pub proof fn one_more_visit(visits: [u64], visitor: u64, capacity: Int) {
+  spec cutoff = cutoff_for(visits, capacity)
+  spec (before, after) = (sample_of(visits, cutoff), sample_of(visits + [visitor], cutoff))
+  spec stays_put = cutoff_for(visits + [visitor], capacity) == cutoff
+  claim if before.size() < capacity { stays_put }
+  claim if visits.has(visitor) or hash_of(visitor) >= cutoff { stays_put and after == before }
+
+  cutoff_resumes(visits, [visitor], capacity, keep_all)
+  hash_lists.grows_by_at_most(before, [hash_of(visitor)], after)
+  if visits.has(visitor) or hash_of(visitor) >= cutoff {
+    hash_lists.same_sets_have_one_size(after, before)
+  }
+}
