@@ -74,3 +74,10 @@ pub proof fn grows_by_at_most(before: SpecSet<u64>, added: [u64], after: SpecSet
 
   pigeonhole(after.keys(), hash => hash, before.keys() + added)
 }
+
+pub proof fn ascending_order_is_unique(a: [u64], b: [u64]) {
+  require is_ascending(a), is_ascending(b), same_members(a, b)
+  claim a == b
+
+  same_members_sorted(a, b, (low, high) => low < high)
+}

@@ -22,6 +22,7 @@ pub fn from_sorted(take hashes: List<u64>, cutoff: Cutoff) -> Snapshot {
 // How many visitors are in this audience.
 pub fn Snapshot.estimate(self) -> Estimate {
   claim result.samples == @hashes.size
+  claim identical(result, estimates.from_samples(result.samples, @cutoff))
   claim (result.quality is :exact) == (@cutoff == keep_all)
 
   estimates.from_samples(@hashes.size, @cutoff)

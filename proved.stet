@@ -1,0 +1,137 @@
+// The rules that take several calls to state, from visits all the way to answers.
+import ./audience { Sketch, Snapshot }
+import ./src/hash_lists { same_members }
+import ./src/samples { hashes_of, sample_of, true_count }
+import ./src/sampling { hash_of, keep_all }
+
+// A sketch's answers depend on who visited, and not on their order, their repeats or how they were
+// added.
+pub fn answer_alike(a: Sketch, b: Sketch) -> ProofOnly<Bool> {
+  spec saw_the_same = a.capacity() == b.capacity() and same_members(a.visits, b.visits)
+  claim if saw_the_same { result }
+
+  one = (a.estimate(), a.snapshot())
+  two = (b.estimate(), b.snapshot())
+  proof if saw_the_same {
+    samples.same_visitors_have_one_cutoff(a.visits, b.visits, a.capacity(), keep_all)
+    samples.same_visitors_have_one_sample(a.visits, b.visits, a.cutoff)
+    hash_lists.ascending_order_is_unique(one.1.hashes, two.1.hashes)
+  }
+
+  proof_only(identical(one, two))
+}
+
+// Seeing a visitor again changes no answer.
+pub fn repeat_changes_nothing(sketch: Sketch, visitor: u64) -> ProofOnly<Bool> {
+  claim if sketch.visits.has(visitor) { result }
+
+  var again = copy sketch
+  again.add(visitor)
+  answer_alike(sketch, again)
+}
+
+// `add_all` has the same effect as calling `add` on each visitor.
+pub fn batch_is_like_single_visits(sketch: Sketch, visitors: [u64]) -> ProofOnly<Bool> {
+  claim result
+
+  var batched = copy sketch, single = copy sketch
+  batched.add_all(visitors)
+  for _done, visitor in visitors {
+    invariant single.visits == sketch.visits + visitors[.._done]
+    invariant single.capacity() == sketch.capacity()
+
+    single.add(visitor)
+  }
+
+  answer_alike(batched, single)
+}
+
+// Below its cutoff, the snapshot has the hash of each of these people, and no others.
+pub spec fn is_sample(snapshot: Snapshot, people: [u64]) -> Bool {
+  every hash: u64 {
+    snapshot.hashes.has(hash) == (hash < snapshot.cutoff and hashes_of(people).has(hash))
+  }
+}
+
+pub proof fn snapshot_samples_its_visitors(sketch: Sketch) {
+  claim if sketch.snapshot() returns snapshot { is_sample(snapshot, sketch.visits) }
+}
+
+// Combining samples of two audiences gives a sample of the true combination, so this also covers
+// results that are combined again.
+pub proof fn combinations_sample_the_truth(a: Snapshot, in_a: [u64], b: Snapshot, in_b: [u64]) {
+  require is_sample(a, in_a), is_sample(b, in_b)
+  claim if a.union(b) returns either { is_sample(either, in_a + in_b) }
+  claim if a.intersection(b) returns both {
+    is_sample(both, in_a.filter(person => in_b.has(person)))
+  }
+
+  claim if a.difference(b) returns only_a {
+    is_sample(only_a, in_a.filter(person => not in_b.has(person)))
+  }
+
+  hashing_keeps_overlap(in_a, in_b)
+}
+
+pub proof fn union_of_samples_the_truth(snapshots: [Snapshot], people: [List<u64>]) {
+  require people.size == snapshots.size
+  require every at, snapshot in snapshots { is_sample(snapshot, people[at]) }
+  claim if Snapshot.union_of(snapshots) returns all {
+    is_sample(all, people.flat_map(each => each))
+  }
+
+  hashing_keeps_union(people)
+}
+
+// A count that's called exact is the true one.
+pub proof fn exact_count_is_true(snapshot: Snapshot, people: [u64]) {
+  require is_sample(snapshot, people)
+
+  spec estimate = snapshot.estimate()
+  claim if estimate.quality is :exact {
+    estimate.samples == true_count(people) and identical(estimate.visitors, F64(estimate.samples))
+  }
+
+  samples.is_exact_while_all_fit(people, 0)
+  hash_lists.list_has_sets_size(snapshot.hashes, sample_of(people, snapshot.cutoff))
+}
+
+// Nobody is said to have missed a campaign that they saw.
+pub fn is_said_to_miss(seen: Sketch, missed: Sketch, visitor: u64) -> Bool {
+  claim if result { seen.visits.has(visitor) and not missed.visits.has(visitor) }
+
+  proof hash_stands_for_visitor(seen.visits, visitor)
+  seen.snapshot().difference(missed.snapshot()).hashes.has(hash_of(visitor))
+}
+
+proof fn hash_stands_for_visitor(people: [u64], visitor: u64) {
+  claim hashes_of(people).has(hash_of(visitor)) == people.has(visitor)
+
+  prove every person in people { person == visitor or hash_of(person) != hash_of(visitor) } by {
+    sampling.no_two_share_a_hash(person, visitor)
+  }
+}
+
+proof fn hashing_keeps_overlap(a: [u64], b: [u64]) {
+  spec (both, only_a) = (a.filter(person => b.has(person)), a.filter(person => not b.has(person)))
+  claim every hash: u64 {
+    hashes_of(both).has(hash) == (hashes_of(a).has(hash) and hashes_of(b).has(hash))
+  }
+
+  claim every hash: u64 {
+    hashes_of(only_a).has(hash) == (hashes_of(a).has(hash) and not hashes_of(b).has(hash))
+  }
+
+  prove every person in a { hashes_of(b).has(hash_of(person)) == b.has(person) } by {
+    hash_stands_for_visitor(b, person)
+  }
+}
+
+proof fn hashing_keeps_union(people: [List<u64>]) {
+  claim every hash: u64 {
+    hashes_of(people.flat_map(each => each)).has(hash)
+      == any each in people { hashes_of(each).has(hash) }
+  }
+
+  if people.size > 0 { hashing_keeps_union(people[..people.size - 1]) }
+}
