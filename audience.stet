@@ -20,5 +20,26 @@ pub type Pick = shortlists.Pick
 // Picks up to `count` campaigns, each time the one that's estimated to add the most new visitors.
 // A tie goes to the earlier campaign. It stops early if none is estimated to add anyone.
 pub fn shortlist(campaigns: [Snapshot], count: Size) -> List<Pick> {
-  shortlists.choose(campaigns, count)
+  claim result.size <= count
+  claim every n, pick in result { shortlists.is_best(campaigns, result[..n], pick.campaign) }
+  claim every n, pick in result { shortlists.has_right_figures(campaigns, result[..n], pick) }
+  claim if result.size < count {
+    every campaign in campaigns { shortlists.new_samples(campaigns, result, campaign) == 0 }
+  }
+
+  // Nobody is told to buy a campaign twice, or one that wasn't offered.
+  claim every n, pick in result {
+    pick.campaign < campaigns.size
+      and every earlier in result[..n] { earlier.campaign != pick.campaign }
+  }
+
+  picks = shortlists.choose(campaigns, count)
+  prove every n, pick in picks {
+    pick.campaign < campaigns.size
+      and every earlier in picks[..n] { earlier.campaign != pick.campaign }
+  } by {
+    shortlists.best_is_new(campaigns, picks[..n], pick.campaign)
+  }
+
+  picks
 }

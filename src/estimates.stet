@@ -7,6 +7,9 @@ const min_reliable_samples = 100
 // 95% of a normal distribution is within this many standard deviations of its mean.
 const deviations = 1.96
 
+// How many values half of a hash can have.
+const half_range = F64(1 << 32)
+
 pub type Quality = exact | reliable | unreliable
 
 // The true count is from `low` to `high` about 95% of the time. Those and `visitors` are whole
@@ -25,6 +28,7 @@ pub Estimate is Shown {
 
 pub fn from_samples(samples: Size, cutoff: Cutoff) -> Estimate {
   claim result.samples == samples
+  claim identical(result.visitors, visitors_for(samples, cutoff))
   claim (result.quality is :exact) == (cutoff == keep_all)
   claim (result.quality is :unreliable) == (cutoff < keep_all and samples < 100)
   claim if result.quality is :exact {
@@ -41,7 +45,7 @@ pub fn from_samples(samples: Size, cutoff: Cutoff) -> Estimate {
 
   // Each visitor is sampled with this chance, so the number of samples is binomial. Allowing half
   // a sample more each way keeps the range honest when there are only a few.
-  rate = F64(u64(cutoff)) / F64(keep_all)
+  rate = rate_at(u64(cutoff))
   fewest = if samples == 0 { 0.0 } else { audience_at(seen - 0.5, -deviations, rate) }
   most = audience_at(seen + 0.5, deviations, rate)
   Estimate {
@@ -53,6 +57,15 @@ pub fn from_samples(samples: Size, cutoff: Cutoff) -> Estimate {
   }
 }
 
+// The share of all hashes that are below the cutoff. It's converted in halves, since the prover
+// knows nothing of a float that's made from a whole u64. Only the sum rounds, so it's the same.
+fn rate_at(cutoff: u64) -> F64 {
+  require cutoff >= 1
+  claim 1e-20 <= result <= 1.1
+
+  (F64(u32(cutoff >> 32)) + F64(u32.wrap(cutoff)) / half_range) / half_range
+}
+
 // The audience whose expected number of samples is `score` standard deviations above `seen`. It
 // solves n * rate - seen = score * sqrt(n * rate * (1 - rate)) for n. Unlike a margin around the
 // estimate, this doesn't shrink to nothing when there are no samples.
@@ -60,4 +73,31 @@ fn audience_at(seen: F64, score: F64, rate: F64) -> F64 {
   shift = score * (1.0 - rate).sqrt() / 2.0
   root = shift + (shift * shift + seen).sqrt()
   root * root / rate
+}
+
+// The audience that this many samples stand for: their number, over the share of all hashes that
+// are below the cutoff.
+pub spec fn visitors_for(samples: Size, cutoff: Cutoff) -> F64 {
+  opaque
+  if cutoff == keep_all { return F64(samples) }
+  (F64(samples) / rate_at(u64(cutoff))).round()
+}
+
+// More samples never give a smaller estimate, however it rounds, and only none give 0.
+pub proof fn grows_with_samples(fewer: Size, more: Size, cutoff: Cutoff) {
+  require fewer <= more
+  claim 0.0 <= visitors_for(fewer, cutoff) <= visitors_for(more, cutoff)
+  claim (visitors_for(fewer, cutoff) == 0.0) == (fewer == 0)
+
+  unfold visitors_for(fewer, cutoff)
+  unfold visitors_for(more, cutoff)
+  if cutoff < keep_all {
+    scaling_keeps_counts_in_order(fewer, more, rate_at(u64(cutoff)))
+  }
+}
+
+proof fn scaling_keeps_counts_in_order(fewer: Size, more: Size, rate: F64) {
+  require fewer <= more, 1e-20 <= rate <= 1.1
+  claim 0.0 <= (F64(fewer) / rate).round() <= (F64(more) / rate).round()
+  claim ((F64(fewer) / rate).round() == 0.0) == (fewer == 0)
 }

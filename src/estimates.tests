@@ -18,6 +18,12 @@ test "an estimate is inside its range, and no less than its samples" (count: u32
   expect estimate.high.is_finite()
 }
 
+test "converting a cutoff in halves loses nothing" (cutoff: u64) {
+  for n in [cutoff, ~cutoff, sampling.hash_of(cutoff)] {
+    if n > 0 { expect rate_at(n) == F64(n) / F64(keep_all) }
+  }
+}
+
 // The binomial chance that an audience leaves just this many samples.
 fn chance_of(samples: Int, audience: Int, rate: F64) -> F64 {
   (n, k) = (F64(audience), F64(samples))

@@ -1,8 +1,11 @@
 // Chooses campaigns one at a time, by the most new visitors.
 import ./estimates { Estimate }
+import ./hash_lists
 import ./hash_table { HashTable }
 import ./sampling { Cutoff, keep_all }
 import ./snapshots { Snapshot }
+
+part proofs/shortlists
 
 pub data Pick {
   campaign: Size,   // Its position among the campaigns that were offered.
@@ -10,23 +13,118 @@ pub data Pick {
   reach: Estimate,  // The visitors of this pick and the earlier ones together.
 }
 
+// The lowest cutoff among the picks.
+spec fn cutoff_of(campaigns: [Snapshot], picks: [Pick]) -> Cutoff {
+  last = picks.last() else return keep_all
+  earlier = cutoff_of(campaigns, picks[..picks.size - 1])
+  if campaigns.get(last.campaign) is some(campaign) {
+    min(earlier, campaign.cutoff)
+  } else {
+    earlier
+  }
+}
+
+// All of the picks' hashes.
+spec fn hashes_in(campaigns: [Snapshot], picks: [Pick]) -> SpecSet<u64> {
+  last = picks.last() else return SpecSet<u64>()
+  earlier = hashes_in(campaigns, picks[..picks.size - 1])
+  if campaigns.get(last.campaign) is some(campaign) {
+    earlier.union(SpecSet.of(campaign.hashes))
+  } else {
+    earlier
+  }
+}
+
+// How many of a campaign's hashes are in none of the picks, below the lowest of all their cutoffs.
+pub spec fn new_samples(campaigns: [Snapshot], picks: [Pick], campaign: Snapshot) -> Size {
+  campaign.hashes.count(
+    hash => hash < cutoff_of(campaigns, picks) and not hashes_in(campaigns, picks).has(hash)
+  )
+}
+
+spec fn gain_after(campaigns: [Snapshot], picks: [Pick], campaign: Snapshot) -> F64 {
+  opaque
+  cutoff = min(cutoff_of(campaigns, picks), campaign.cutoff)
+  estimates.visitors_for(new_samples(campaigns, picks, campaign), cutoff)
+}
+
+// This campaign adds someone to the earlier picks. No other adds more, and none before it as many.
+pub spec fn is_best(campaigns: [Snapshot], earlier: [Pick], best: Int) -> Bool {
+  opaque
+  campaign = campaigns.get(best) else return false
+  gain = gain_after(campaigns, earlier, campaign)
+  new_samples(campaigns, earlier, campaign) > 0 and every at, other in campaigns {
+    if at < best {
+      gain_after(campaigns, earlier, other) < gain
+    } else {
+      gain_after(campaigns, earlier, other) <= gain
+    }
+  }
+}
+
+// The pick reports its campaign's difference from the earlier picks, and its union with them.
+pub spec fn has_right_figures(campaigns: [Snapshot], earlier: [Pick], pick: Pick) -> Bool {
+  opaque
+  campaign = campaigns.get(pick.campaign) else return false
+  cutoff = cutoff_of(campaigns, earlier + [pick])
+  pick.gain.samples == new_samples(campaigns, earlier, campaign)
+    and pick.reach.samples
+      == hashes_in(campaigns, earlier + [pick]).filter(hash => hash < cutoff).size()
+    and identical(pick.gain, estimates.from_samples(pick.gain.samples, cutoff))
+    and identical(pick.reach, estimates.from_samples(pick.reach.samples, cutoff))
+}
+
 // The union of the picks so far. It's a table and not a Snapshot, so that the time to measure a
 // campaign against it doesn't grow with each pick.
 type Reached { hashes: HashTable, cutoff: Cutoff }
 
+spec fn Reached.is_union_of(self, campaigns: [Snapshot], picks: [Pick]) -> Bool {
+  @cutoff == cutoff_of(campaigns, picks) and every hash: u64 {
+    @hashes.held().has(hash) == (hash < @cutoff and hashes_in(campaigns, picks).has(hash))
+  }
+}
+
+spec fn Reached.new_samples_in(self, campaign: Snapshot) -> Size {
+  campaign.hashes.count(hash => hash < @cutoff and not @hashes.held().has(hash))
+}
+
+spec fn Reached.visitors_from(self, campaign: Snapshot) -> F64 {
+  estimates.visitors_for(@new_samples_in(campaign), min(@cutoff, campaign.cutoff))
+}
+
 // What the campaign would add if none of its visitors had been reached.
 fn Reached.most_gain_from(self, campaign: Snapshot) -> Estimate {
+  claim @visitors_from(campaign) <= result.visitors
+
   cutoff = min(@cutoff, campaign.cutoff)
-  estimates.from_samples(campaign.below(cutoff).size, cutoff)
+  hashes = campaign.below(cutoff)
+  proof counts_below_cutoff(self, campaign, hashes)
+  proof estimates.grows_with_samples(@new_samples_in(campaign), hashes.size, cutoff)
+  estimates.from_samples(hashes.size, cutoff)
 }
 
 simd fn Reached.gain_from(self, campaign: Snapshot) -> Estimate {
+  claim result.samples == @new_samples_in(campaign)
+    and identical(result.visitors, @visitors_from(campaign))
+  claim identical(result, estimates.from_samples(result.samples, min(@cutoff, campaign.cutoff)))
+
   cutoff = min(@cutoff, campaign.cutoff)
-  samples = campaign.below(cutoff).count(hash => not @hashes.has(hash))
-  estimates.from_samples(samples, cutoff)
+  hashes = campaign.below(cutoff)
+  proof counts_below_cutoff(self, campaign, hashes)
+  estimates.from_samples(hashes.count(hash => not @hashes.has(hash)), cutoff)
 }
 
 fn Reached.add(edit self, campaign: Snapshot) {
+  claim @cutoff == min(old @cutoff, campaign.cutoff)
+  claim if every hash: u64 {
+    if (old @hashes).held().has(hash) { hash < old @cutoff }
+  } {
+    every hash: u64 {
+      @hashes.held().has(hash)
+        == (hash < @cutoff and ((old @hashes).held().has(hash) or campaign.hashes.has(hash)))
+    }
+  }
+
   if campaign.cutoff < @cutoff {
     @cutoff = campaign.cutoff
     @hashes.keep_below(@cutoff)
@@ -45,38 +143,74 @@ fn is_ahead(a: Candidate, b: Candidate) -> Bool {
 }
 
 fn ranked(campaigns: [Snapshot], positions: [Size], reached: Reached) -> Heap<Candidate> {
+  claim is_ranked(result.items(), campaigns, reached)
+  claim every at in positions { is_queued(result.items(), at) }
+
   candidates = positions.map(at => {
     Candidate { campaign: at, gain: reached.most_gain_from(campaigns[at]).visitors }
   })
 
+  prove every n, at in positions { candidates[n].campaign == at }
+  prove every candidate in candidates { candidate.is_bound(campaigns, reached) }
+  proof bounds_can_be_ranked(candidates, campaigns, reached)
   Heap.of(candidates, is_ahead)
 }
 
 pub fn choose(campaigns: [Snapshot], count: Size) -> List<Pick> {
   claim result.size <= count
+  claim every n, pick in result { is_best(campaigns, result[..n], pick.campaign) }
+  claim every n, pick in result { has_right_figures(campaigns, result[..n], pick) }
+
+  // It only stops early if no campaign has a sample to add.
+  claim if result.size < count {
+    every campaign in campaigns { new_samples(campaigns, result, campaign) == 0 }
+  }
 
   var reached = Reached { hashes: HashTable.new(0), cutoff: keep_all }, picks = List<Pick>()
   var queue = ranked(campaigns, List.filled_by(campaigns.size, at => Size(at)), reached)
   while picks.size < count {
+    invariant picks.size <= count and reached.is_union_of(campaigns, picks)
+    invariant is_ranked(queue.items(), campaigns, reached)
+      and has_the_rest(queue.items(), campaigns, picks)
+    invariant every n, pick in picks { is_best(campaigns, picks[..n], pick.campaign) }
+    invariant every n, pick in picks { has_right_figures(campaigns, picks[..n], pick) }
+
+    spec waiting = queue.items()
+    proof stops_when_none_adds(waiting, campaigns, picks, reached)
+    proof bounds_can_be_ranked(waiting, campaigns, reached)
     best = queue.pop(is_ahead) else break
     if best.gain == 0.0 { break }
+    spec others = queue.items()
+    proof pop_keeps_others(waiting, others, best)
 
     // While the cutoff stays put, a gain can only shrink. So if the leader's is as large as it was
     // ranked, it's the largest, and the others don't have to be measured.
     gain = reached.gain_from(campaigns[best.campaign])
     if gain.visitors < best.gain {
-      queue.push(Candidate { ..best, gain: gain.visitors }, is_ahead)
+      measured = Candidate { ..best, gain: gain.visitors }
+      proof bounds_can_be_ranked(others + [measured], campaigns, reached)
+      queue.push(measured, is_ahead)
+      proof pop_keeps_others(queue.items(), others, measured)
       continue
     }
 
+    proof leader_is_best(waiting, campaigns, picks, reached, best)
+    spec before = reached
     cutoff_before = reached.cutoff
     reached.add(campaigns[best.campaign])
     reach = estimates.from_samples(reached.hashes.size, reached.cutoff)
-    picks.push(Pick { campaign: best.campaign, gain, reach })
+    pick = Pick { campaign: best.campaign, gain, reach }
+    proof adds_pick(campaigns, picks, pick, before, reached)
+    picks.push(pick)
+    prove has_the_rest(others, campaigns, picks)
 
     // At a lower cutoff each sample stands for more visitors, so any gain may have grown.
     if reached.cutoff < cutoff_before {
       queue = ranked(campaigns, queue.unordered().map(candidate => candidate.campaign), reached)
+    }
+
+    proof if reached.cutoff == cutoff_before {
+      gains_only_shrink(others, campaigns, before, reached)
     }
   }
 
