@@ -20,6 +20,8 @@ pub type Pick = shortlists.Pick
 // Picks up to `count` campaigns, each time the one that's estimated to add the most new visitors.
 // A tie goes to the earlier campaign. It stops early if none is estimated to add anyone.
 pub fn shortlist(campaigns: [Snapshot], count: Size) -> List<Pick> {
+  claim never panics
+  claim terminates
   claim result.size <= count
   claim every n, pick in result { shortlists.is_best(campaigns, result[..n], pick.campaign) }
   claim every n, pick in result { shortlists.has_right_figures(campaigns, result[..n], pick) }

@@ -77,13 +77,15 @@ type Place { bucket: Int, slot: Int, is_held: Bool }
 // Whether a hash is held can't be predicted, so the only branch is for a full bucket without it.
 inline fn probe(buckets: [Bucket], hash: u64) -> Place {
   require buckets.size >= 1
-  proved require is_power_of_two(buckets.size)
+  proved require is_power_of_two(buckets.size) and has_room(buckets)
   claim is_end_of_probe(buckets, hash, result)
 
+  spec stop = buckets.find_where(bucket => bucket.has(empty)) else 0
   var at = home_of(hash, buckets.size)
   prove at == home(hash, buckets.size) by { unfold home(hash, buckets.size) }
   loop {
     invariant 0 <= at < buckets.size and passes_to(buckets, hash, at)
+    decreases stop - at + if at <= stop { 0 } else { buckets.size }
 
     (held, free) = (slots_with(buckets[at], hash), slots_with(buckets[at], empty))
     slots = if held != 0 { held } else { free }
@@ -100,6 +102,7 @@ pub inline fn HashTable.has(self, hash: u64) -> Bool {
   claim result == @held().has(hash)
 
   if hash == empty { return @has_marker }
+  proof some_slot_is_empty(@buckets)
   place = probe(@buckets, hash)
   proof probe_decides(@buckets, hash, place)
   place.is_held
@@ -138,6 +141,8 @@ pub simd fn HashTable.add_while_room(edit self, hashes: [u64]) -> Size {
       room -= Int(not @has_marker)
       @has_marker = true
     } else {
+      proof some_slot_is_empty(buckets)
+
       // A hash that's already held is stored over itself, which takes less time than a branch.
       place = probe(buckets, hash)
       proof probe_decides(buckets, hash, place)
@@ -190,6 +195,7 @@ pub fn HashTable.keep_below(edit self, cutoff: Cutoff) {
   claim @capacity == old @capacity
 
   if cutoff == keep_all { return }
+  proof some_slot_is_empty(@buckets)
   @has_marker = false
   @size = rebuild(edit @buckets, u64(cutoff))
   proof hash_lists.subset_is_no_larger(contents(@buckets), contents(old @buckets))
@@ -198,7 +204,7 @@ pub fn HashTable.keep_below(edit self, cutoff: Cutoff) {
 // Returns how many hashes are left.
 simd fn rebuild(edit buckets: [Bucket], cutoff: u64) -> Size {
   require buckets.size >= 1
-  proved require is_sound(buckets)
+  proved require is_sound(buckets) and has_room(buckets)
   claim is_sound(buckets) and result == contents(buckets).size()
   claim every hash: u64 {
     holds(buckets, hash) == (hash < cutoff and holds(old buckets, hash))
@@ -280,6 +286,10 @@ pub simd fn HashTable.list(self, spare: Size = 0) -> List<u64> {
   for _at, bucket in @buckets {
     invariant 0 <= size <= hashes.size and has_no_repeats(hashes[..size])
     invariant every hash: u64 { hashes[..size].has(hash) == holds(@buckets[.._at], hash) }
+
+    prove size <= @size by {
+      pigeonhole(hashes[..size], hash => hash, contents(@buckets).keys())
+    }
 
     free = slots_with(bucket, empty)
     proof lists_bucket(@buckets, _at, hashes[..size], free)

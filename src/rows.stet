@@ -22,7 +22,8 @@ pub inline fn lanes_where(is_chosen: fn(Lane) -> Bool) -> Mask {
 }
 
 pub inline fn load(hashes: [u64], at: Int) -> Row {
-  claim 0 <= at <= hashes.size - width and result == hashes[at..at + width]
+  proved require 0 <= at <= hashes.size - width
+  claim result == hashes[at..at + width]
 
   from = hashes[at..at + width]
   var row = [u64(0); width]
@@ -31,7 +32,7 @@ pub inline fn load(hashes: [u64], at: Int) -> Row {
 }
 
 inline fn store(edit hashes: [u64], at: Int, row: Row) {
-  claim 0 <= at <= hashes.size - width
+  proved require 0 <= at <= hashes.size - width
   claim hashes[..at] == (old hashes)[..at] and hashes[at..at + width] == row
 
   edit to = hashes[at..at + width]
@@ -77,6 +78,7 @@ inline fn packed(row: Row, chosen: Mask) -> Row {
 // Stores the chosen lanes side by side from `at`, and returns where they end. It stores a whole
 // row, so there has to be room for one, and what follows them is overwritten.
 pub inline fn pack(edit hashes: [u64], at: Int, row: Row, chosen: Mask) -> Int {
+  proved require 0 <= at <= hashes.size - width
   claim 0 <= at <= result <= at + width <= hashes.size
   claim hashes[..result] == (old hashes)[..at] + chosen_from(row, chosen)
 

@@ -92,3 +92,10 @@ pub proof fn one_more_visit(visits: [u64], visitor: u64, capacity: Int) {
     hash_lists.same_sets_have_one_size(after, before)
   }
 }
+
+// So a sketch never has to lower its cutoff past 1.
+pub proof fn one_hash_is_below_one(visits: [u64]) {
+  claim sample_of(visits, 1).size() <= 1
+
+  pigeonhole(sample_of(visits, 1).keys(), hash => hash, [u64(0)])
+}

@@ -143,6 +143,7 @@ fn is_ahead(a: Candidate, b: Candidate) -> Bool {
 }
 
 fn ranked(campaigns: [Snapshot], positions: [Size], reached: Reached) -> Heap<Candidate> {
+  proved require every at in positions { at < campaigns.size }
   claim is_ranked(result.items(), campaigns, reached)
   claim every at in positions { is_queued(result.items(), at) }
 
@@ -174,11 +175,13 @@ pub fn choose(campaigns: [Snapshot], count: Size) -> List<Pick> {
       and has_the_rest(queue.items(), campaigns, picks)
     invariant every n, pick in picks { is_best(campaigns, picks[..n], pick.campaign) }
     invariant every n, pick in picks { has_right_figures(campaigns, picks[..n], pick) }
+    decreases (count - picks.size, queue.items().count(each => each.is_stale(campaigns, reached)))
 
     spec waiting = queue.items()
     proof stops_when_none_adds(waiting, campaigns, picks, reached)
     proof bounds_can_be_ranked(waiting, campaigns, reached)
     best = queue.pop(is_ahead) else break
+    prove best.is_bound(campaigns, reached)
     if best.gain == 0.0 { break }
     spec others = queue.items()
     proof pop_keeps_others(waiting, others, best)
@@ -191,6 +194,7 @@ pub fn choose(campaigns: [Snapshot], count: Size) -> List<Pick> {
       proof bounds_can_be_ranked(others + [measured], campaigns, reached)
       queue.push(measured, is_ahead)
       proof pop_keeps_others(queue.items(), others, measured)
+      proof one_less_is_stale(waiting, others, queue.items(), best, measured, campaigns, reached)
       continue
     }
 

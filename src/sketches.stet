@@ -38,7 +38,7 @@ pub type Sketch {
   // It has the hash of every visitor below its cutoff, and no others.
   claim have_between_them(@hashes, @queue[..@queued], sample_of(@visits, @cutoff))
   claim @queued <= @queue_limit <= @hashes.capacity - @hashes.size
-  claim @highest == @cutoff - 1
+  claim @highest == @cutoff - 1 and @hashes.capacity >= 1
 
 spec fn have_between_them(hashes: HashTable, queue: [u64], sample: SpecSet<u64>) -> Bool {
   every hash: u64 {
@@ -68,6 +68,8 @@ pub fn Sketch.new(capacity: Capacity = 4096) -> Sketch {
 
 // Records that a visitor saw the campaign.
 pub inline fn Sketch.add(edit self, visitor: u64) {
+  claim never panics
+  claim terminates
   claim never allocates
   claim @cutoff <= old @cutoff
   claim @visits == old @visits + [visitor] and @capacity() == (old self).capacity()
@@ -90,6 +92,8 @@ pub inline fn Sketch.add(edit self, visitor: u64) {
 
 // Has the same effect as calling `add` on each visitor, and is faster.
 pub simd fn Sketch.add_all(edit self, visitors: [u64]) {
+  claim never panics
+  claim terminates
   claim never allocates
   claim @cutoff <= old @cutoff
   claim @visits == old @visits + visitors and @capacity() == (old self).capacity()
@@ -169,6 +173,7 @@ simd fn Sketch.empty_queue(edit self, size: Int, more: ProofOnly<List<u64>>) {
       sample_of(visits, @cutoff),
     )
     prove sample_of(visits, @cutoff).size() > capacity
+    prove @cutoff > 1 by { samples.one_hash_is_below_one(visits) }
 
     // A lower cutoff may free no slot, or may rule out the hash that didn't fit.
     @cutoff = sampling.lowered(@cutoff)
@@ -225,6 +230,8 @@ simd fn Sketch.new_in_queue(self) -> List<u64> {
 
 // How many different visitors it has seen.
 pub fn Sketch.estimate(self) -> Estimate {
+  claim never panics
+  claim terminates
   claim result.samples == @sampled().size()
   claim identical(result, estimates.from_samples(result.samples, @cutoff))
   claim (result.quality is :exact) == (@cutoff == keep_all)
@@ -241,6 +248,8 @@ pub fn Sketch.estimate(self) -> Estimate {
 
 // Copies what the sketch holds now, to be combined with others. The sketch can go on counting.
 pub fn Sketch.snapshot(self) -> Snapshot {
+  claim never panics
+  claim terminates
   claim result.cutoff == @cutoff
   claim every hash: u64 { result.hashes.has(hash) == @sampled().has(hash) }
   claim result.hashes.size == @sampled().size()

@@ -21,6 +21,8 @@ pub fn from_sorted(take hashes: List<u64>, cutoff: Cutoff) -> Snapshot {
 
 // How many visitors are in this audience.
 pub fn Snapshot.estimate(self) -> Estimate {
+  claim never panics
+  claim terminates
   claim result.samples == @hashes.size
   claim identical(result, estimates.from_samples(result.samples, @cutoff))
   claim (result.quality is :exact) == (@cutoff == keep_all)
@@ -30,6 +32,8 @@ pub fn Snapshot.estimate(self) -> Estimate {
 
 // The visitors who are in either audience.
 pub fn Snapshot.union(self, other: Snapshot) -> Snapshot {
+  claim never panics
+  claim terminates
   claim result.cutoff == min(@cutoff, other.cutoff)
   claim every hash: u64 {
     result.hashes.has(hash)
@@ -42,6 +46,8 @@ pub fn Snapshot.union(self, other: Snapshot) -> Snapshot {
 
 // The visitors who are in both audiences.
 pub fn Snapshot.intersection(self, other: Snapshot) -> Snapshot {
+  claim never panics
+  claim terminates
   claim result.cutoff == min(@cutoff, other.cutoff)
   claim every hash: u64 {
     result.hashes.has(hash)
@@ -54,6 +60,8 @@ pub fn Snapshot.intersection(self, other: Snapshot) -> Snapshot {
 
 // The visitors who are in this audience, and not in the other.
 pub fn Snapshot.difference(self, other: Snapshot) -> Snapshot {
+  claim never panics
+  claim terminates
   claim result.cutoff == min(@cutoff, other.cutoff)
   claim every hash: u64 {
     result.hashes.has(hash)
@@ -67,6 +75,8 @@ pub fn Snapshot.difference(self, other: Snapshot) -> Snapshot {
 
 // The visitors who are in any of these audiences. On many, it's much faster than a chain of unions.
 pub fn Snapshot.union_of(audiences: [Snapshot]) -> Snapshot {
+  claim never panics
+  claim terminates
   claim every audience in audiences { result.cutoff <= audience.cutoff }
   claim result.cutoff == keep_all or any audience in audiences { result.cutoff == audience.cutoff }
   claim every hash: u64 {

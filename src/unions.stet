@@ -32,6 +32,8 @@ pub fn union(left: [u64], right: [u64]) -> List<u64> {
         or (out.has(hash) or a.has(hash) or b.has(hash)) == (left.has(hash) or right.has(hash))
     }
 
+    decreases a.size + b.size
+
     (a_end, b_end) = (padded_end(a), padded_end(b))
     long_a = if a.size < step { a_end[..] } else { a }
     long_b = if b.size < step { b_end[..] } else { b }
@@ -40,6 +42,8 @@ pub fn union(left: [u64], right: [u64]) -> List<u64> {
     (from_a, from_b) = merge(long_a, long_b, a.size + b.size, edit out)
     proof padding_adds_nothing(a, long_a, from_a, out)
     proof padding_adds_nothing(b, long_b, from_b, out)
+    prove (from_a == 0 or out.has(long_a[0])) and (from_b == 0 or out.has(long_b[0]))
+    prove min(from_a, a.size) + min(from_b, b.size) > 0
     a = a[min(from_a, a.size)..]
     b = b[min(from_b, b.size)..]
   }
@@ -73,6 +77,7 @@ simd fn merge(left: [u64], right: [u64], wanted: Size, edit merged: List<u64>) -
   proved require is_in_order(left) and is_in_order(right)
   proved require is_ascending(merged) and none_above(merged, left) and none_above(merged, right)
   claim has_merged(old merged, merged, left, right, result.0, result.1)
+  claim if wanted > 0 { result.0 + result.1 > 0 }
 
   var out = merged.take(), i: Size = 0, j: Size = 0
 

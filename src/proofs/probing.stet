@@ -127,6 +127,23 @@ proof fn starts_empty(buckets: [Bucket]) {
   unfold is_sound(buckets)
 }
 
+spec fn has_room(buckets: [Bucket]) -> Bool {
+  any bucket in buckets { bucket.has(empty) }
+}
+
+proof fn some_slot_is_empty(buckets: [Bucket]) {
+  require is_sound(buckets), contents(buckets).size() < buckets.size * width
+  claim has_room(buckets)
+
+  if not has_room(buckets) {
+    slots = range_list(0, buckets.size * width).map(p => buckets[p / width][p % width])
+    prove every p in 0..slots.size { slots[p] != empty and holds(buckets, slots[p]) }
+    prove holds_each_once(buckets) by { unfold is_sound(buckets) }
+    prove has_no_repeats(slots)
+    pigeonhole(slots, hash => hash, contents(buckets).keys())
+  }
+}
+
 proof fn probe_decides(buckets: [Bucket], hash: u64, place: Place) {
   require is_sound(buckets), hash != empty, is_end_of_probe(buckets, hash, place)
   claim place.is_held == holds(buckets, hash)

@@ -47,6 +47,25 @@ proof fn pop_keeps_others(all: [Candidate], others: [Candidate], one: Candidate)
   }
 }
 
+spec fn Candidate.is_stale(self, campaigns: [Snapshot], reached: Reached) -> Bool {
+  @campaign < campaigns.size and reached.visitors_from(campaigns[@campaign]) < @gain
+}
+
+proof fn one_less_is_stale(
+  before: [Candidate],
+  others: [Candidate],
+  after: [Candidate],
+  stale: Candidate,
+  measured: Candidate,
+  campaigns: [Snapshot],
+  reached: Reached,
+) {
+  require is_permutation(others + [stale], before), is_permutation(after, others + [measured])
+  require stale.is_stale(campaigns, reached), not measured.is_stale(campaigns, reached)
+  claim after.count(each => each.is_stale(campaigns, reached))
+    < before.count(each => each.is_stale(campaigns, reached))
+}
+
 proof fn picked_adds_nothing(campaigns: [Snapshot], picks: [Pick], at: Int) {
   require 0 <= at < campaigns.size
   claim if is_picked(picks, at) { new_samples(campaigns, picks, campaigns[at]) == 0 }
