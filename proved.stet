@@ -38,7 +38,6 @@ pub fn batch_is_like_single_visits(sketch: Sketch, visitors: [u64]) -> ProofOnly
   batched.add_all(visitors)
   for _done, visitor in visitors {
     invariant single.visits == sketch.visits + visitors[.._done]
-    invariant single.capacity() == sketch.capacity()
 
     single.add(visitor)
   }

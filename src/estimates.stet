@@ -89,8 +89,6 @@ pub proof fn grows_with_samples(fewer: Size, more: Size, cutoff: Cutoff) {
   claim 0.0 <= visitors_for(fewer, cutoff) <= visitors_for(more, cutoff)
   claim (visitors_for(fewer, cutoff) == 0.0) == (fewer == 0)
 
-  unfold visitors_for(fewer, cutoff)
-  unfold visitors_for(more, cutoff)
   if cutoff < keep_all {
     scaling_keeps_counts_in_order(fewer, more, rate_at(u64(cutoff)))
   }

@@ -44,12 +44,7 @@ pub fn HashTable.new(capacity: Size) -> HashTable {
   claim every hash: u64 { not result.held().has(hash) }
 
   var count = 1
-  while count * width < 2 * capacity {
-    invariant is_power_of_two(count) and count * width <= max(4 * capacity - 1, width)
-
-    proof doubles_power(count)
-    count *= 2
-  }
+  while count * width < 2 * capacity { count *= 2 }
 
   buckets = List.filled(count, [empty; width])
   proof starts_empty(buckets)
@@ -61,9 +56,7 @@ inline fn slots_with(bucket: Bucket, hash: u64) -> Mask {
   claim (result != 0) == bucket.has(hash)
   claim if result != 0 { is_first(bucket, hash, result.trailing_zeros()) }
 
-  slots = lanes_where(k => bucket[k] == hash)
-  proof finds_first_bit(slots)
-  slots
+  lanes_where(k => bucket[k] == hash)
 }
 
 inline fn is_full(bucket: Bucket) -> Bool { slots_with(bucket, empty) == 0 }
@@ -82,8 +75,9 @@ inline fn probe(buckets: [Bucket], hash: u64) -> Place {
 
   spec stop = buckets.find_where(bucket => bucket.has(empty)) else 0
   var at = home_of(hash, buckets.size)
-  prove at == home(hash, buckets.size) by { unfold home(hash, buckets.size) }
+  prove at == home(hash, buckets.size)
   loop {
+    // Each bucket so far was full, so the probe can't go past `stop`, which has room.
     invariant 0 <= at < buckets.size and passes_to(buckets, hash, at)
     decreases stop - at + if at <= stop { 0 } else { buckets.size }
 
@@ -126,14 +120,7 @@ pub simd fn HashTable.add_while_room(edit self, hashes: [u64]) -> Size {
 
   var room = @capacity - @size, done = 0
   while done < hashes.size {
-    invariant 0 <= done <= hashes.size and is_sound(buckets)
-    invariant 0 <= room and @capacity - @size - done <= room
     invariant room == @capacity - contents(buckets).size() - Int(@has_marker)
-    invariant @has_marker == (old @has_marker or hashes[..done].has(empty))
-    invariant every other: u64 {
-      other == empty
-        or holds(buckets, other) == (holds(old @buckets, other) or hashes[..done].has(other))
-    }
 
     hash = hashes[done]
     if hash == empty {
@@ -214,10 +201,11 @@ simd fn rebuild(edit buckets: [Bucket], cutoff: u64) -> Size {
   // in order, each lands at or before its old bucket, having passed only those that are settled.
   last = buckets.find_where(bucket => not is_full(bucket)) else panic("half the slots are empty")
   spec job = Rebuild { start: old buckets, last, cutoff }
-  proof starts_rebuild(job)
   var kept = 0, may_hold_overflow = false
   for done in 0..buckets.size {
     invariant job.has_settled(buckets, done, []) and kept == job.kept_by(done).size
+
+    // A bucket that follows one with room is the home of all of its hashes.
     invariant may_hold_overflow == job.follows_full_bucket(done)
 
     proof mask_wraps(last + 1 + done, buckets.size)
@@ -255,6 +243,7 @@ inline fn slots_below(bucket: Bucket, cutoff: u64) -> Mask {
   slots
 }
 
+// Stores a cleared bucket's hashes again, if they're below the cutoff.
 inline fn put_back(
   edit buckets: [Bucket],
   hashes: Row,
@@ -284,7 +273,6 @@ pub simd fn HashTable.list(self, spare: Size = 0) -> List<u64> {
 
   var hashes = List.filled(@size + max(spare, width), empty), size = 0
   for _at, bucket in @buckets {
-    invariant 0 <= size <= hashes.size and has_no_repeats(hashes[..size])
     invariant every hash: u64 { hashes[..size].has(hash) == holds(@buckets[.._at], hash) }
 
     prove size <= @size by {

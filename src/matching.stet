@@ -147,15 +147,6 @@ inline fn shared_in(
     finds_key(block[k], window, window_keys, shift)
   }
 
-  prove every k in 0..block_size {
-    other = window[Int(places[k] & 31)]
-    if key_of(other, shift) == keys[k] and key_of(other, 0) == key_of(block[k], 0) {
-      other == block[k]
-    }
-  } by {
-    keys_compare(block[k], window[Int(places[k] & 31)], shift)
-  }
-
   same_key = matches_at(keys, window_keys, places)
   same_low = matches_at(keys_of<block_size>(block, 0), keys_of<window_size>(window, 0), places)
 
@@ -218,11 +209,7 @@ inline fn compare_all(block: [u64], window: [u64]) -> u16 {
   claim every k in 0..block_size { has_bit(result, k) == window.has(block[k]) }
 
   var shared: u16 = 0
-  for _done, other in window {
-    invariant every k in 0..block_size { has_bit(shared, k) == window[.._done].has(block[k]) }
-
-    shared |= masks.bitmask_x16(k => block[k] == other)
-  }
+  for other in window { shared |= masks.bitmask_x16(k => block[k] == other) }
 
   shared
 }

@@ -98,7 +98,6 @@ fn Reached.most_gain_from(self, campaign: Snapshot) -> Estimate {
 
   cutoff = min(@cutoff, campaign.cutoff)
   hashes = campaign.below(cutoff)
-  proof counts_below_cutoff(self, campaign, hashes)
   proof estimates.grows_with_samples(@new_samples_in(campaign), hashes.size, cutoff)
   estimates.from_samples(hashes.size, cutoff)
 }
@@ -110,7 +109,6 @@ simd fn Reached.gain_from(self, campaign: Snapshot) -> Estimate {
 
   cutoff = min(@cutoff, campaign.cutoff)
   hashes = campaign.below(cutoff)
-  proof counts_below_cutoff(self, campaign, hashes)
   estimates.from_samples(hashes.count(hash => not @hashes.has(hash)), cutoff)
 }
 
@@ -151,9 +149,6 @@ fn ranked(campaigns: [Snapshot], positions: [Size], reached: Reached) -> Heap<Ca
     Candidate { campaign: at, gain: reached.most_gain_from(campaigns[at]).visitors }
   })
 
-  prove every n, at in positions { candidates[n].campaign == at }
-  prove every candidate in candidates { candidate.is_bound(campaigns, reached) }
-  proof bounds_can_be_ranked(candidates, campaigns, reached)
   Heap.of(candidates, is_ahead)
 }
 

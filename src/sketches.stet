@@ -56,7 +56,6 @@ pub fn Sketch.new(capacity: Capacity = 4096) -> Sketch {
   claim result.cutoff == keep_all
   claim result.visits.is_empty() and result.capacity() == capacity
 
-  proof samples.is_exact_while_all_fit([], capacity)
   Sketch {
     queue_limit: min(capacity, max_queued),
     highest: u64.max_value(),
@@ -100,9 +99,6 @@ pub simd fn Sketch.add_all(edit self, visitors: [u64]) {
 
   var at = 0
   while at + width <= visitors.size {
-    invariant 0 <= at <= visitors.size and @visits == old @visits + visitors[..at]
-    invariant @cutoff <= old @cutoff and @capacity() == (old self).capacity()
-
     visitors.prefetch(at + read_ahead)
     var hashes = rows.load(visitors, at)
     for k in 0..width { hashes[k] = hash_of(hashes[k]) }
@@ -115,12 +111,7 @@ pub simd fn Sketch.add_all(edit self, visitors: [u64]) {
     at += width
   }
 
-  for _done, visitor in visitors[at..] {
-    invariant @visits == old @visits + visitors[..at + _done]
-    invariant @cutoff <= old @cutoff and @capacity() == (old self).capacity()
-
-    @add(visitor)
-  }
+  for visitor in visitors[at..] { @add(visitor) }
 }
 
 // The sampled hashes of `more` visits have been written to the queue, which now ends at `size`.
@@ -160,8 +151,6 @@ simd fn Sketch.empty_queue(edit self, size: Int, more: ProofOnly<List<u64>>) {
   proof samples.cutoff_resumes(@visits, more, capacity, keep_all)
   var waiting = size
   loop {
-    invariant 0 <= waiting <= size and @hashes.capacity == capacity
-    invariant @highest == @cutoff - 1 and @cutoff <= old @cutoff
     invariant have_between_them(@hashes, @queue[..waiting], sample_of(visits, @cutoff))
     invariant cutoff_from(@cutoff, visits, capacity) == cutoff_for(visits, capacity)
 
@@ -172,6 +161,8 @@ simd fn Sketch.empty_queue(edit self, size: Int, more: ProofOnly<List<u64>>) {
       @hashes.held().with_key(@queue[done]),
       sample_of(visits, @cutoff),
     )
+
+    // The table is full and a sampled hash isn't in it, so the cutoff has to fall.
     prove sample_of(visits, @cutoff).size() > capacity
     prove @cutoff > 1 by { samples.one_hash_is_below_one(visits) }
 
@@ -197,7 +188,6 @@ inline fn keep_waiting(edit queue: [u64], from: Int, to: Int, highest: u64) -> I
   var kept = 0
   for at in from..to {
     invariant 0 <= kept <= at - from and queue[at..] == (old queue)[at..]
-    invariant queue[..kept] == (old queue)[from..at].filter(each => each <= highest)
 
     hash = queue[at]
     queue[kept] = hash

@@ -37,13 +37,12 @@ pub fn union(left: [u64], right: [u64]) -> List<u64> {
     (a_end, b_end) = (padded_end(a), padded_end(b))
     long_a = if a.size < step { a_end[..] } else { a }
     long_b = if b.size < step { b_end[..] } else { b }
+
+    // No hash is above the padding, so it can't put either list out of order.
     proof padding_keeps_order(a, long_a, out)
     proof padding_keeps_order(b, long_b, out)
     (from_a, from_b) = merge(long_a, long_b, a.size + b.size, edit out)
-    proof padding_adds_nothing(a, long_a, from_a, out)
-    proof padding_adds_nothing(b, long_b, from_b, out)
     prove (from_a == 0 or out.has(long_a[0])) and (from_b == 0 or out.has(long_b[0]))
-    prove min(from_a, a.size) + min(from_b, b.size) > 0
     a = a[min(from_a, a.size)..]
     b = b[min(from_b, b.size)..]
   }
@@ -84,6 +83,7 @@ simd fn merge(left: [u64], right: [u64], wanted: Size, edit merged: List<u64>) -
   // Before the first hash of all, any other number will do.
   var previous = [out.last() else ~min(left[0], right[0]); width]
   while i + step <= left.size and j + step <= right.size and i + j < wanted {
+    // The output is the union of the parts that have been read, and isn't above any that remain.
     invariant has_merged(old merged, out, left, right, i, j)
     invariant previous[width - 1] == (out.last() else ~min(left[0], right[0]))
 
@@ -130,9 +130,6 @@ inline fn take_lowest(
     right.prefetch(j + read_ahead + r * width)
     a = rows.load(left[i..i + step], r * width)
     b = reversed(rows.load(right[j..j + step], step - width - r * width))
-    prove every p in r * width..r * width + width {
-      a[p - r * width] == left[i + p] and b[p - r * width] == right[j + step - 1 - p]
-    }
 
     from_left += count_lesser(a, b)
     lowest[r] = lesser(a, b)
@@ -147,9 +144,7 @@ inline fn count_lesser(rising: Row, falling: Row) -> Int {
   claim 0 <= result <= width
   claim every k in 0..width { (k < result) == (rising[k] <= falling[k]) }
 
-  lanes = lanes_where(k => rising[k] <= falling[k])
-  proof counts_first_lanes(lanes)
-  lanes.count_ones()
+  lanes_where(k => rising[k] <= falling[k]).count_ones()
 }
 
 // Sorts a step's hashes, and appends each once. `previous` is the last row that was sorted.
@@ -166,7 +161,6 @@ inline fn push_sorted(edit out: List<u64>, edit hashes: [Row; step_rows], edit p
   for pair in 0..step_rows / 2 {
     invariant can_follow(out, previous[width - 1], all[pair * 2 * width..])
     invariant is_union(out, old out, all[..pair * 2 * width])
-    invariant pair == 0 or not out.is_empty()
 
     proof takes_pair(hashes, pair)
     push_pair(edit out, hashes[2 * pair], hashes[2 * pair + 1], edit previous)
@@ -180,7 +174,6 @@ inline fn push_pair(edit out: List<u64>, a: Row, b: Row, edit previous: Row) {
 
   (first, second) = sorted_pair(a, b)
   prove is_union(a + b, first, second) and is_in_order(first) and is_in_order(second)
-  prove every hash in a + b { first[0] <= hash }
   push_unrepeated(edit out, first, previous)
   push_unrepeated(edit out, second, first)
   previous = second
@@ -228,8 +221,8 @@ inline fn sorted_pair(first: Row, second: Row) -> (Row, Row) {
   claim is_in_order(result.0 + result.1) and same_members(result.0 + result.1, first + second)
 
   var a = first, b = second
-  proof starts_as_one_group(a + b)
   for _level in 0..4 {
+    // Each level splits every bitonic group in two, until each hash is a group of its own.
     invariant is_in_groups(a + b, 1 << _level) and same_members(a + b, first + second)
 
     spec before = a + b

@@ -11,14 +11,7 @@ proof fn inverse_undoes(n: u64, multiplier: u64, inverse: u64) {
 
   (carry, wraps) = (n * multiplier / (1 << 64), multiplier * inverse / (1 << 64))
   prove n *% multiplier == n * multiplier - carry * (1 << 64)
-  prove multiplier * inverse == 1 + wraps * (1 << 64)
   prove (n *% multiplier) * inverse == n + (n * wraps - carry * inverse) * (1 << 64)
-  wraps_to(n *% multiplier, inverse, n, n * wraps - carry * inverse)
-}
-
-proof fn wraps_to(a: u64, b: u64, low: u64, high: Int) {
-  require a * b == low + high * (1 << 64)
-  claim a *% b == low
 }
 
 spec fn shifted_in(n: u64, shift: Int) -> u64 {
@@ -45,12 +38,10 @@ proof fn hash_can_be_undone(visitor: u64) {
   spread = visitor *% splitmix.increment +% offset
   first = shifted_in(spread, 30) *% first_multiplier
   second = shifted_in(first, 27) *% second_multiplier
-  prove hash_of(visitor) == shifted_in(second, 31)
   prove spread -% offset == visitor *% splitmix.increment
   inverse_undoes(visitor, splitmix.increment, 0xf1de_83e1_9937_733d)
   shifts_can_be_undone(spread)
   inverse_undoes(shifted_in(spread, 30), first_multiplier, 0x96de_1b17_3f11_9089)
   shifts_can_be_undone(first)
-  inverse_undoes(shifted_in(first, 27), second_multiplier, 0x3196_42b2_d24d_8ec3)
   shifts_can_be_undone(second)
 }

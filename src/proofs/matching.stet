@@ -22,21 +22,7 @@ proof fn keys_fit(hashes: [u64], others: [u64], shift: Shift) {
   highest = max(hashes[hashes.size - 1], others[others.size - 1])
   prove every hash: u64 {
     if hash <= highest { fits(hash, shift) }
-  } by {
-    key_fits(hash, highest, shift)
   }
-}
-
-proof fn key_fits(hash: u64, highest: u64, shift: Shift) {
-  require shift == max(highest.bit_width() - 32, 0)
-  claim if hash <= highest { fits(hash, shift) } by bits
-}
-
-// Keys are in the order of their hashes, and a key and a low half make up a whole hash.
-proof fn keys_compare(a: u64, b: u64, shift: Shift) {
-  require fits(a, shift), fits(b, shift)
-  claim if a <= b { key_of(a, shift) <= key_of(b, shift) } by bits
-  claim if key_of(a, shift) == key_of(b, shift) and key_of(a, 0) == key_of(b, 0) { a == b } by bits
 }
 
 // Where one lane's search has got to after this many levels.
@@ -83,11 +69,6 @@ proof fn finds_key(hash: u64, window: [u64], keys: Window, shift: Shift) {
   claim if window.has(hash) { keys[Int(place_after(key, keys, 5) & 31)] == key }
 
   search_narrows(key, keys, 5)
-  place = Int(place_after(key, keys, 5))
-  if window.find(hash) is some(at) {
-    keys_compare(window[at], window[place], shift)
-    if at > place { keys_compare(window[place + 1], window[at], shift) }
-  }
 }
 
 proof fn marks_one(before: [u16], after: [u16], at: Int, is_shared: Bool) {
@@ -99,15 +80,6 @@ proof fn marks_one(before: [u16], after: [u16], at: Int, is_shared: Bool) {
   claim every p in 0..before.size * block_size {
     is_marked(after, p) == (is_marked(before, p) or (p == at and is_shared))
   }
-
-  sets_bit(before[at / block_size], at % block_size, is_shared)
-}
-
-proof fn sets_bit(mask: u16, bit: Int, is_set: Bool) {
-  require 0 <= bit < block_size
-  claim every k in 0..16 {
-    has_bit(mask | u16(u16(is_set) << bit), k) == (has_bit(mask, k) or (k == bit and is_set))
-  } by bits
 }
 
 proof fn shifts_marks(mask: u16, shared: u16, overlap: Int) {
@@ -167,10 +139,4 @@ proof fn walks_on(
 
   spec next = next_starts(hashes, others, i, j)
   claim has_walked(hashes, others, after, next.0, next.1)
-
-  unfold has_walked(hashes, others, before, i, j)
-  prove every p in 0..hashes.size {
-    is_marked(after, p)
-      == (is_marked(before, p) or (i <= p < i + block_size and window.has(hashes[p])))
-  }
 }

@@ -14,11 +14,6 @@ proof fn selects_block(block: [u64], mask: u16, others: [u64], wanted: Wanted) {
   claim rows.chosen_from(block[..width], low) + rows.chosen_from(block[width..], high)
     == selected(block, others, wanted)
 
-  prove every k in 0..8 {
-    has_bit(low, k) == has_bit(mask, k) and has_bit(high, k) == has_bit(mask, k + 8)
-  } by bits
-
   rows.chosen_by_test(block[..width], low, hash => is_wanted(hash, others, wanted))
   rows.chosen_by_test(block[width..], high, hash => is_wanted(hash, others, wanted))
-  filter_join(block[..width], block[width..], hash => is_wanted(hash, others, wanted))
 }

@@ -9,27 +9,12 @@ spec fn is_power_of_two(count: Int) -> Bool {
   1 <= count <= 1 << 60 and count & (count - 1) == 0
 }
 
-proof fn doubles_power(count: Int) {
-  require is_power_of_two(count), 1 <= count <= 1 << 59
-  claim is_power_of_two(2 * count)
-
-  prove if count & (count - 1) == 0 { (2 * count) & (2 * count - 1) == 0 } by bits
-}
-
 proof fn mask_wraps(at: Int, count: Int) {
   require is_power_of_two(count), 1 <= count <= 1 << 60, 0 <= at < 2 * count
   claim at & (count - 1) == if at < count { at } else { at - count }
 
   prove if count & (count - 1) == 0 {
     at & (count - 1) == if at < count { at } else { at - count }
-  } by bits
-}
-
-proof fn finds_first_bit(mask: Mask) {
-  spec first = mask.trailing_zeros()
-  claim if mask != 0 { first < 8 and has_bit(mask, first) } by bits
-  claim every k in 0..8 {
-    if has_bit(mask, k) { mask != 0 and first <= k }
   } by bits
 }
 
@@ -124,7 +109,6 @@ proof fn starts_empty(buckets: [Bucket]) {
   claim contents(buckets).size() == 0 and every hash: u64 { not holds(buckets, hash) }
 
   hash_lists.list_has_sets_size([], contents(buckets))
-  unfold is_sound(buckets)
 }
 
 spec fn has_room(buckets: [Bucket]) -> Bool {
@@ -137,9 +121,6 @@ proof fn some_slot_is_empty(buckets: [Bucket]) {
 
   if not has_room(buckets) {
     slots = range_list(0, buckets.size * width).map(p => buckets[p / width][p % width])
-    prove every p in 0..slots.size { slots[p] != empty and holds(buckets, slots[p]) }
-    prove holds_each_once(buckets) by { unfold is_sound(buckets) }
-    prove has_no_repeats(slots)
     pigeonhole(slots, hash => hash, contents(buckets).keys())
   }
 }
@@ -147,8 +128,6 @@ proof fn some_slot_is_empty(buckets: [Bucket]) {
 proof fn probe_decides(buckets: [Bucket], hash: u64, place: Place) {
   require is_sound(buckets), hash != empty, is_end_of_probe(buckets, hash, place)
   claim place.is_held == holds(buckets, hash)
-
-  unfold is_sound(buckets)
 }
 
 spec fn is_stored(before: [Bucket], after: [Bucket], hash: u64, place: Place) -> Bool {
@@ -159,7 +138,7 @@ spec fn is_stored(before: [Bucket], after: [Bucket], hash: u64, place: Place) ->
   }
 }
 
-proof fn stores_new_hash(before: [Bucket], after: [Bucket], hash: u64, place: Place) {
+proof fn stores_once(before: [Bucket], after: [Bucket], hash: u64, place: Place) {
   require hash != empty, is_end_of_probe(before, hash, place), is_stored(before, after, hash, place)
   require holds_each_once(before), place.is_held or not holds(before, hash)
   claim holds_each_once(after)
@@ -169,11 +148,6 @@ proof fn stores_new_hash(before: [Bucket], after: [Bucket], hash: u64, place: Pl
 
   claim every at in 0..before.size {
     if is_findable(before, at) { is_findable(after, at) }
-  }
-
-  prove after[place.bucket][place.slot] == hash
-  prove every at in 0..before.size {
-    if after[at].has(empty) { before[at].has(empty) }
   }
 }
 
@@ -186,9 +160,6 @@ proof fn stores_hash(before: [Bucket], after: [Bucket], hash: u64, place: Place)
     holds(after, other) == (other == hash or holds(before, other))
   }
 
-  probe_decides(before, hash, place)
-  unfold is_sound(before)
-  stores_new_hash(before, after, hash, place)
-  unfold is_sound(after)
+  stores_once(before, after, hash, place)
   hash_lists.same_sets_have_one_size(contents(after), contents(before).with_key(hash))
 }

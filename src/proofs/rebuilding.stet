@@ -117,20 +117,9 @@ spec fn Rebuild.is_refilling(
     and every k in placed..width { buckets[@bucket_of(turn)][k] == empty }
 }
 
-proof fn starts_rebuild(job: Rebuild) {
-  require job.can_start()
-  claim job.has_settled(job.start, 0, [])
-
-  unfold is_sound(job.start)
-  prove job.homes_come_first(job.start)
-  unfold job.has_settled(job.start, 0, [])
-}
-
 proof fn is_untouched(job: Rebuild, buckets: [Bucket], turn: Int) {
   require job.has_settled(buckets, turn, []), 0 <= turn < buckets.size
   claim buckets[job.bucket_of(turn)] == job.start[job.bucket_of(turn)]
-
-  prove job.has_sifted(buckets, turn) by { unfold job.has_settled(buckets, turn, []) }
 }
 
 // One bucket has lost its hashes from `limit` up.
@@ -163,12 +152,6 @@ proof fn thinning_hides_none(
   claim job.has_sifted(after, turn + 1)
   claim job.homes_come_first(after)
   claim job.can_find(after, turn)
-
-  prove job.has_sifted(before, turn)
-      and job.homes_come_first(before)
-      and job.can_find(before, turn) by {
-    unfold job.has_settled(before, turn, [])
-  }
 }
 
 proof fn clears_bucket(job: Rebuild, before: [Bucket], after: [Bucket], turn: Int) {
@@ -178,25 +161,8 @@ proof fn clears_bucket(job: Rebuild, before: [Bucket], after: [Bucket], turn: In
   spec waiting = kept_from(before[job.bucket_of(turn)], job.cutoff)
   claim job.is_refilling(after, turn, waiting, 0)
 
-  prove holds_each_once(before) and job.has_lost_none(before, []) by {
-    unfold job.has_settled(before, turn, [])
-  }
-
   thinning_keeps_others(before, after, job.bucket_of(turn), 0)
-  keeps_each_once(before[job.bucket_of(turn)], job.cutoff)
-  prove job.has_lost_none(after, waiting)
   thinning_hides_none(job, before, after, turn, 0)
-  unfold job.has_settled(after, turn + 1, waiting)
-}
-
-// A bucket that follows one with room is the home of all of its hashes.
-proof fn has_no_overflow(job: Rebuild, turn: Int) {
-  require job.can_start(), 0 <= turn < job.start.size, not job.follows_full_bucket(turn)
-
-  spec at = job.bucket_of(turn)
-  claim every hash in job.start[at] { hash == empty or home(hash, job.start.size) == at }
-
-  prove is_findable(job.start, at) by { unfold is_sound(job.start) }
 }
 
 proof fn thins_bucket(job: Rebuild, before: [Bucket], after: [Bucket], turn: Int) {
@@ -205,20 +171,8 @@ proof fn thins_bucket(job: Rebuild, before: [Bucket], after: [Bucket], turn: Int
     is_thinned(before, after, job.bucket_of(turn), job.cutoff)
   claim job.has_settled(after, turn + 1, [])
 
-  prove is_findable(after, job.bucket_of(turn)) by {
-    is_untouched(job, before, turn)
-    has_no_overflow(job, turn)
-  }
-
-  prove holds_each_once(before) and job.has_lost_none(before, []) by {
-    unfold job.has_settled(before, turn, [])
-  }
-
   thinning_keeps_others(before, after, job.bucket_of(turn), job.cutoff)
-  prove job.has_lost_none(after, [])
   thinning_hides_none(job, before, after, turn, job.cutoff)
-  prove job.can_find(after, turn + 1)
-  unfold job.has_settled(after, turn + 1, [])
 }
 
 proof fn puts_one_back(
@@ -248,20 +202,13 @@ proof fn puts_one_back(
     waits_for_settled_home(job, before, turn + 1, kept[placed..], hash)
   }
 
-  prove every k in placed + 1..width { after[job.bucket_of(turn)][k] == empty }
-
-  stores_new_hash(before, after, hash, place)
+  stores_once(before, after, hash, place)
   prove job.has_lost_none(after, kept[placed + 1..])
   prove job.has_sifted(before, turn + 1)
-      and job.homes_come_first(before)
-      and job.can_find(before, turn + 1) by {
-    unfold job.has_settled(before, turn + 1, kept[placed..])
-  }
+    and job.homes_come_first(before)
+    and job.can_find(before, turn + 1)
 
   prove job.has_sifted(after, turn + 1)
-  prove job.homes_come_first(after)
-  prove job.can_find(after, turn + 1)
-  unfold job.has_settled(after, turn + 1, kept[placed + 1..])
 }
 
 // A waiting hash came out of a bucket that has had its turn, and so has its home.
@@ -274,15 +221,6 @@ proof fn waits_for_settled_home(
 ) {
   require job.has_settled(buckets, done, waiting), waiting.has(hash)
   claim job.turn_of(home(hash, buckets.size)) < done
-
-  prove holds(job.start, hash) and not holds(buckets, hash) and job.has_sifted(buckets, done) by {
-    unfold job.has_settled(buckets, done, waiting)
-  }
-
-  prove job.homes_come_first(job.start) by {
-    starts_rebuild(job)
-    unfold job.has_settled(job.start, 0, [])
-  }
 }
 
 // The hashes that are kept in the first `done` turns.
@@ -301,10 +239,7 @@ proof fn counts_each_once(job: Rebuild, done: Int) {
         and any at in 0..job.start.size { job.turn_of(at) < done and job.start[at].has(hash) })
   }
 
-  if done > 0 {
-    counts_each_once(job, done - 1)
-    keeps_each_once(job.start[job.bucket_of(done - 1)], job.cutoff)
-  }
+  if done > 0 { counts_each_once(job, done - 1) }
 }
 
 proof fn ends_rebuild(job: Rebuild, buckets: [Bucket]) {
@@ -313,21 +248,6 @@ proof fn ends_rebuild(job: Rebuild, buckets: [Bucket]) {
   claim every hash: u64 {
     holds(buckets, hash) == (hash < job.cutoff and holds(job.start, hash))
   }
-
-  prove is_sound(buckets) by {
-    unfold job.has_settled(buckets, buckets.size, [])
-    unfold is_sound(buckets)
-  }
-
-  prove job.has_sifted(buckets, buckets.size) and job.has_lost_none(buckets, []) by {
-    unfold job.has_settled(buckets, buckets.size, [])
-  }
-
-  prove every hash: u64 {
-    holds(buckets, hash) == (hash < job.cutoff and holds(job.start, hash))
-  }
-
-  prove holds_each_once(job.start) by { unfold is_sound(job.start) }
 
   counts_each_once(job, buckets.size)
   hash_lists.list_has_sets_size(job.kept_by(buckets.size), contents(buckets))

@@ -44,16 +44,4 @@ pub proof fn chosen_by_test(hashes: [u64], chosen: Mask, passes: fn(u64) -> Bool
 
 pub proof fn counts_chosen(row: Row, chosen: Mask) {
   claim chosen_from(row, chosen).size == chosen.count_ones()
-
-  counts_first_lanes(row, chosen, width)
-}
-
-proof fn counts_first_lanes(row: Row, chosen: Mask, end: Int) {
-  require 0 <= end <= width
-  claim chosen_from(row[..end], chosen).size == rank(chosen, end)
-
-  if end > 0 {
-    counts_first_lanes(row, chosen, end - 1)
-    lane_is_listed(chosen, end - 1)
-  }
 }

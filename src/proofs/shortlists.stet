@@ -21,23 +21,10 @@ spec fn has_the_rest(queue: [Candidate], campaigns: [Snapshot], picks: [Pick]) -
   every at in 0..campaigns.size { is_queued(queue, at) or is_picked(picks, at) }
 }
 
-proof fn counts_below_cutoff(reached: Reached, campaign: Snapshot, below: [u64]) {
-  require hash_lists.is_ascending(below)
-  require every hash: u64 {
-    below.has(hash) == (hash < reached.cutoff and campaign.hashes.has(hash))
-  }
-
-  claim below.count(hash => not reached.hashes.held().has(hash)) == reached.new_samples_in(campaign)
-
-  hash_lists.ascending_order_is_unique(below, campaign.hashes.filter(hash => hash < reached.cutoff))
-}
-
 // No bound is NaN.
 proof fn bounds_can_be_ranked(queue: [Candidate], campaigns: [Snapshot], reached: Reached) {
   require every candidate in queue { candidate.is_bound(campaigns, reached) }
   claim is_strict_weak_order(queue, is_ahead)
-
-  prove every candidate in queue { not candidate.gain.is_nan() }
 }
 
 proof fn pop_keeps_others(all: [Candidate], others: [Candidate], one: Candidate) {
@@ -93,8 +80,6 @@ proof fn measures_gain(campaigns: [Snapshot], picks: [Pick], reached: Reached, a
   claim gain >= 0.0 and (gain == 0.0) == (samples == 0)
   claim if is_picked(picks, at) { samples == 0 }
 
-  prove samples == reached.new_samples_in(campaigns[at])
-  unfold gain_after(campaigns, picks, campaigns[at])
   estimates.grows_with_samples(samples, samples, min(reached.cutoff, campaigns[at].cutoff))
   picked_adds_nothing(campaigns, picks, at)
 }
@@ -144,8 +129,6 @@ proof fn leader_is_best(
   } by {
     measures_gain(campaigns, picks, reached, at)
   }
-
-  unfold is_best(campaigns, picks, best.campaign)
 }
 
 proof fn adds_pick(
@@ -173,13 +156,10 @@ proof fn adds_pick(
   claim after.is_union_of(campaigns, picks + [pick])
   claim has_right_figures(campaigns, picks, pick)
 
-  prove after.is_union_of(campaigns, picks + [pick])
-  measures_gain(campaigns, picks, before, pick.campaign)
   hash_lists.same_sets_have_one_size(
     after.hashes.held(),
     hashes_in(campaigns, picks + [pick]).filter(hash => hash < after.cutoff),
   )
-  unfold has_right_figures(campaigns, picks, pick)
 }
 
 proof fn gains_only_shrink(
@@ -212,6 +192,5 @@ pub proof fn best_is_new(campaigns: [Snapshot], earlier: [Pick], best: Int) {
   require is_best(campaigns, earlier, best)
   claim best < campaigns.size and every pick in earlier { pick.campaign != best }
 
-  unfold is_best(campaigns, earlier, best)
   picked_adds_nothing(campaigns, earlier, best)
 }

@@ -14,18 +14,6 @@ proof fn padding_keeps_order(hashes: [u64], long: [u64], out: [u64]) {
   claim is_in_order(long) and none_above(out, long)
 }
 
-proof fn padding_adds_nothing(hashes: [u64], long: [u64], taken: Int, out: [u64]) {
-  require is_padded(hashes, long), 0 <= taken <= long.size, none_above(out, long[taken..])
-
-  spec rest = hashes[min(taken, hashes.size)..]
-  claim none_above(out, rest)
-  claim every hash: u64 {
-    hash == padding or hashes.has(hash) == (long[..taken].has(hash) or rest.has(hash))
-  }
-
-  prove every i in 0..hashes.size { hashes[i] == long[i] }
-}
-
 // `out` is `start` with the hashes before `i` and `j`, and those that remain can go after it.
 spec fn has_merged(start: [u64], out: [u64], left: [u64], right: [u64], i: Int, j: Int) -> Bool {
   0 <= i <= left.size
@@ -50,12 +38,6 @@ spec fn are_lesser_of_pairs(left: [u64], right: [u64], taken: [u64], from_left: 
     }
 }
 
-proof fn counts_first_lanes(lanes: u8) {
-  require every k in 1..8 { has_bit(lanes, k - 1) or not has_bit(lanes, k) }
-  claim lanes.count_ones() <= 8
-    and every k in 0..8 { has_bit(lanes, k) == (k < lanes.count_ones()) } by bits
-}
-
 // A step's hashes come from the starts of the lists, and none is above one that's left.
 spec fn are_lowest(left: [u64], right: [u64], taken: [u64], from_left: Int) -> Bool {
   left.size >= step
@@ -71,28 +53,6 @@ proof fn takes_lowest(left: [u64], right: [u64], taken: [u64], from_left: Int) {
   require is_in_order(left), is_in_order(right), are_lesser_of_pairs(left, right, taken, from_left)
   claim are_lowest(left, right, taken, from_left)
   claim is_bitonic(taken)
-
-  prove every p in 0..from_left { left[p] == taken[p] }
-  prove every q in 0..step - from_left { right[q] == taken[step - 1 - q] }
-  prove from_left == 0 or left[from_left - 1] <= right[step - from_left]
-  prove from_left == step or right[step - 1 - from_left] < left[from_left]
-
-  rises_and_falls(taken, from_left)
-}
-
-proof fn rises_and_falls(hashes: [u64], peak: Int) {
-  require 0 <= peak <= hashes.size
-  require every j in 0..peak {
-    every i in 0..j { hashes[i] <= hashes[j] }
-  }
-
-  require every j in peak..hashes.size {
-    every i in peak..j { hashes[i] >= hashes[j] }
-  }
-
-  claim is_bitonic(hashes)
-
-  unfold is_bitonic(hashes)
 }
 
 // `last` is the end of `out`, and none of the hashes is below it. If `out` is empty, it's any
@@ -122,8 +82,6 @@ proof fn can_follow_merged(
   claim can_follow(out, out.last() else ~min(left[0], right[0]), taken)
 
   prove i == 0 or out.has(left[0])
-  prove j == 0 or out.has(right[0])
-  prove every hash in taken { min(left[0], right[0]) <= hash }
 }
 
 proof fn merges_step(
@@ -141,16 +99,6 @@ proof fn merges_step(
     are_lowest(left[i..], right[j..], taken, from_left)
   require is_ascending(out), is_union(out, before, taken)
   claim has_merged(start, out, left, right, i + from_left, j + step - from_left)
-
-  moves_on(before, out, left, i, taken, from_left)
-  moves_on(before, out, right, j, taken, step - from_left)
-}
-
-proof fn moves_on(before: [u64], out: [u64], hashes: [u64], at: Int, taken: [u64], count: Int) {
-  require 0 <= at, 0 <= count <= hashes.size - at, is_union(out, before, taken)
-  require none_above(before, hashes[at..]), none_above(taken, hashes[at..][count..])
-  claim none_above(out, hashes[at + count..])
-  claim is_union(hashes[..at + count], hashes[..at], hashes[at..][..count])
 }
 
 // Leaving out each hash that equals the one before it keeps `out` ascending, and loses none.
@@ -174,6 +122,4 @@ proof fn drops_repeats(out: [u64], hashes: [u64], previous: u64, is_new: u8) {
   if hashes.size > 1 {
     drops_repeats(out, hashes[..hashes.size - 1], previous, is_new)
   }
-
-  unfold rows.chosen_from(hashes, is_new)
 }
