@@ -31,7 +31,7 @@ pub type Sketch {
   queue: [u64; max_queued + width],
   hashes: HashTable,
   pub readonly cutoff: Cutoff,
-  pub readonly visits: ProofOnly<List<u64>> = proof_only([]),  // All so far. It takes no memory.
+  pub readonly visits: ProofOnly<List<u64>> = proof_only([]),  // For claims. They aren't stored.
 }
   // Its cutoff has fallen no further than it had to.
   claim @cutoff == cutoff_for(@visits, @hashes.capacity)
@@ -51,7 +51,7 @@ pub spec fn Sketch.capacity(self) -> Int { @hashes.capacity }
 pub spec fn Sketch.sampled(self) -> SpecSet<u64> { sample_of(@visits, @cutoff) }
 
 // Makes a sketch that counts up to `capacity` different visitors exactly, and estimates from there.
-// It takes 16 bytes for each, after rounding the capacity up to a power of two, and 650 bytes more.
+// It takes 16 bytes for each, after rounding the capacity up to a power of two, and under 700 more.
 pub fn Sketch.new(capacity: Capacity = 4096) -> Sketch {
   claim result.cutoff == keep_all
   claim result.visits.is_empty() and result.capacity() == capacity

@@ -133,3 +133,8 @@ test "a default sketch takes 64 KB, however many visitors it sees" {
 
   expect bytes == 64 * 1024 and cutoff < keep_all / 4
 }
+
+test "a sketch takes under 700 bytes besides its table" {
+  var sketches = List<Sketch>()
+  expect 0 < sim.bytes_allocated(() => sketches.reserve_exact(100)) < 100 * 700
+}
