@@ -82,21 +82,30 @@ bench/main.stet times single calls, and bench/odd.stet tiny and unusual inputs.
 Up to 63 hashes wait in a queue before they go into a sketch's table. That changes no answer, but `sketch.estimate()` has to look through them, and takes about 150 ns.
 
 ## What's proved and what's tested
-Proved, for calls that return:
-- A combination has the lowest cutoff among its inputs.
-- A sketch's or a snapshot's estimate is marked exact just when its cutoff hasn't been lowered.
-- Given a number of samples and a cutoff, an exact estimate is that number with no margin, and any other is marked unreliable just when there are fewer than 100.
-- Adding visitors never allocates or raises the cutoff.
+Proved, of the code that callers run, with its table, queue and vector merges:
 
-Checked on every call of `snapshot`: its hashes are in order, have no repeats, and are below the cutoff.
+| What holds | Where it's claimed |
+|-|-|
+| A sketch holds the hash of every visitor below its cutoff and no others, and so does its snapshot. Its cutoff is the first at which they all fit, going down by a quarter each time. | src/sketches.stet, in the terms of src/samples.stet |
+| A sketch's count is marked exact just while its different visitors number no more than its capacity. | src/sketches.stet |
+| No two visitors share a hash. | src/sampling.stet |
+| A sketch's or a combination's count that's marked exact is the true one. | src/sketches.stet, proved.stet |
+| A sketch's answers depend only on its capacity and on who visited. So a repeat visit changes none, and `add_all` has the same effect as `add`. | proved.stet |
+| Adding visitors never allocates or raises the cutoff. A table has at least two slots for each hash of its capacity, and fewer than four, or else just eight in all. | src/sketches.stet, src/hash_table.stet |
+| A combination has the lowest cutoff among its inputs. Below that, it holds exactly the union, intersection or difference of their hashes, in order and each once. Nobody is said to have missed a campaign that they saw. | src/snapshots.stet, proved.stet |
+| An exact estimate has no margin, and any other is marked unreliable just when it has fewer than 100 samples. | src/estimates.stet |
+| Each pick on a shortlist had the largest estimated gain, and was the earliest of any that tied. None is there twice. Its `gain` and `reach` come from the right samples and cutoff, and the list only stops early when no campaign has a sample to add. | audience.stet, in the terms of src/shortlists.stet |
+| Adding, estimating, taking a snapshot, combining and shortlisting all finish, and don't panic. | On each of those calls |
 
-Only tested, mostly against slow, plain versions:
-- Below its cutoff, a combination holds exactly the union, intersection or difference of its inputs' hashes, in order and each once. The plain versions in src/plain_merges.stet are proved to merge lists correctly, but the vector code that runs is only compared with them.
-- No two visitors share a hash, and a sketch keeps, counts and finds every hash below the cutoff, through its queue and any number of rebuilds. Exact counts depend on that, and so does a repeat visit changing no answer.
-- The cutoff falls only when a new hash doesn't fit.
-- `add_all` has the same effect as `add`.
-- Estimates are unbiased, and their ranges hold the true count about 95% of the time or more.
-- A shortlist picks the largest estimated gain each time, and no campaign twice.
-- Calls finish and don't panic.
+Where the proofs stop:
+- They assume that memory doesn't run out, and that Stet's own sort, heap and lists keep their claims.
+- They say nothing about chance. An estimate that isn't exact is proved to be its samples divided by a rate and rounded, and never to fall as samples are added at one cutoff. That the rate is the cutoff's share of all hashes is only tested.
+- They're about the source, and not the vector instructions that it's compiled to.
 
-slow/report.sh checks every answer in the monthly report against those of the untuned code, with and without AVX-512.
+Only tested:
+- The hash samples visitors evenly, and estimates are unbiased.
+- An estimate is inside its range, and ranges hold the true count about 95% of the time or more.
+- A default sketch's table takes exactly 64 KB, and the rest of a sketch under 700 bytes.
+- `Sketch.new` returns, and an estimate prints as shown above.
+
+Tests also compare sketches, merges and shortlists with slow, plain versions. slow/report.sh checks every answer in the monthly report against those of the untuned code, on real vector instructions, with and without AVX-512.
