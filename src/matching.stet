@@ -5,7 +5,7 @@ import ./hash_lists { is_ascending }
 part proofs/matching
 
 // How many of the hashes are no higher than `highest`. It has no branch that depends on them.
-pub inline fn count_up_to(hashes: [u64], highest: u64) -> Size {
+internal inline fn count_up_to(hashes: [u64], highest: u64) -> Size {
   proved require is_ascending(hashes)
   claim result <= hashes.size
   claim every i, hash in hashes { (i < result) == (hash <= highest) }
@@ -37,7 +37,7 @@ pub spec fn is_marked(found: [u16], at: Int) -> Bool {
 }
 
 // Returns a mask for each block of `hashes`, with a bit set for each hash that `others` has too.
-pub fn shared_masks(hashes: [u64], others: [u64]) -> List<u16> {
+internal fn shared_masks(hashes: [u64], others: [u64]) -> List<u16> {
   proved require is_ascending(hashes) and is_ascending(others)
   claim result.size == hashes.size.ceil_div(block_size)
   claim every at, hash in hashes { is_marked(result, at) == others.has(hash) }

@@ -5,7 +5,7 @@ import ./rows { width }
 
 part proofs/merges
 
-pub fn intersection(left: [u64], right: [u64]) -> List<u64> {
+internal fn intersection(left: [u64], right: [u64]) -> List<u64> {
   proved require is_ascending(left) and is_ascending(right)
   claim is_ascending(result)
   claim every hash: u64 { result.has(hash) == (left.has(hash) and right.has(hash)) }
@@ -13,7 +13,7 @@ pub fn intersection(left: [u64], right: [u64]) -> List<u64> {
   if left.size <= right.size { select(left, right, :shared) } else { select(right, left, :shared) }
 }
 
-pub fn difference(left: [u64], right: [u64]) -> List<u64> {
+internal fn difference(left: [u64], right: [u64]) -> List<u64> {
   proved require is_ascending(left) and is_ascending(right)
   claim is_ascending(result)
   claim every hash: u64 { result.has(hash) == (left.has(hash) and not right.has(hash)) }

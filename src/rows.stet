@@ -1,4 +1,7 @@
 // Works on eight hashes at once. In a `simd fn`, each loop here becomes a vector instruction.
+//
+// Here and in the merges, a function with a `proved require` is `internal`. If it were `pub`, each
+// program that imports the package would have to prove its calls again.
 
 part proofs/rows
 
@@ -21,7 +24,7 @@ pub inline fn lanes_where(is_chosen: fn(Lane) -> Bool) -> Mask {
   mask
 }
 
-pub inline fn load(hashes: [u64], at: Int) -> Row {
+internal inline fn load(hashes: [u64], at: Int) -> Row {
   proved require 0 <= at <= hashes.size - width
   claim result == hashes[at..at + width]
 
@@ -77,7 +80,7 @@ inline fn packed(row: Row, chosen: Mask) -> Row {
 
 // Stores the chosen lanes side by side from `at`, and returns where they end. It stores a whole
 // row, so there has to be room for one, and what follows them is overwritten.
-pub inline fn pack(edit hashes: [u64], at: Int, row: Row, chosen: Mask) -> Int {
+internal inline fn pack(edit hashes: [u64], at: Int, row: Row, chosen: Mask) -> Int {
   proved require 0 <= at <= hashes.size - width
   claim 0 <= at <= result <= at + width <= hashes.size
   claim hashes[..result] == (old hashes)[..at] + chosen_from(row, chosen)

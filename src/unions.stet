@@ -16,7 +16,7 @@ const read_ahead = 3 * step
 // Makes a list's end long enough for a step. It's also one visitor's hash, which is added apart.
 const padding: u64 = 0xffff_ffff_ffff_ffff
 
-pub fn union(left: [u64], right: [u64]) -> List<u64> {
+internal fn union(left: [u64], right: [u64]) -> List<u64> {
   proved require is_ascending(left) and is_ascending(right)
   claim is_ascending(result)
   claim every hash: u64 { result.has(hash) == (left.has(hash) or right.has(hash)) }
