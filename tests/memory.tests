@@ -1,4 +1,5 @@
-import audience { Snapshot }
+import audience { Sketch, Snapshot }
+import random
 import tasks
 import ./campaigns { seen_by }
 
@@ -11,4 +12,40 @@ test "unions of a month's overlapping days can be kept in little memory" {
   })
 
   expect sizes == List.filled(40, 1029)
+}
+
+type Source = sketch | union | intersection | difference | union_of
+
+// Keeps so many results that their spare room would outweigh what one call needs while it works.
+test "any snapshot takes at most 16 bytes for each of its hashes, and 1 KB more" (seed: Int) {
+  var rng = random.new(seed)
+  (people, drift) = (rng.below(500), rng.below(1 << rng.below(10)))
+  days = List.filled_by(rng.between(2, 8), day => {
+    seen_by(day * drift, day * drift + people, 1 << rng.between(4, 12))
+  })
+
+  var sketch = Sketch.new(1 << rng.below(10))
+  for visitor in 0..people { sketch.add(u64(visitor)) }
+
+  kept = 32
+  working_bytes = 32 * days.sum(day => day.hashes.size)
+  for source in Source.all {
+    size = made_by(source, sketch, days).hashes.size
+    limits = tasks.Limits { memory: kept * (16 * size + 1024) + working_bytes }
+    sizes = tasks.isolated(limits: limits, () => {
+      List.filled_by(kept, _ => made_by(source, sketch, days)).map(each => each.hashes.size)
+    })
+
+    expect sizes == List.filled(kept, size)
+  }
+}
+
+fn made_by(source: Source, sketch: Sketch, days: [Snapshot]) -> Snapshot {
+  match source {
+    :sketch => sketch.snapshot()
+    :union => days[0].union(days[1])
+    :intersection => days[0].intersection(days[1])
+    :difference => days[0].difference(days[1])
+    :union_of => Snapshot.union_of(days)
+  }
 }
