@@ -106,6 +106,7 @@ Only tested:
 - The hash samples visitors evenly, and estimates are unbiased.
 - An estimate is inside its range, and ranges hold the true count about 95% of the time or more.
 - A default sketch's table takes exactly 64 KB, and the rest of a sketch under 700 bytes.
+- A snapshot takes at most 16 bytes for each of its hashes, and 1 KB more, however it was made.
 - `Sketch.new` returns, and an estimate prints as shown above.
 
 Tests also compare sketches, merges and shortlists with slow, plain versions. slow/report.sh checks every answer in the monthly report against those of the untuned code, on real vector instructions, with and without AVX-512.

@@ -73,7 +73,9 @@ pub fn Snapshot.difference(self, other: Snapshot) -> Snapshot {
   Snapshot { hashes: merges.difference(@below(cutoff), other.hashes), cutoff }
 }
 
-// The visitors who are in any of these audiences. On many, it's much faster than a chain of unions.
+// The visitors who are in any of these audiences. It sorts all of their sampled hashes together. On
+// many that overlap little, that's much faster than a chain of unions. If they mostly overlap, a
+// chain is faster, and needs less memory while it works.
 pub fn Snapshot.union_of(audiences: [Snapshot]) -> Snapshot {
   claim never panics
   claim terminates
@@ -89,6 +91,7 @@ pub fn Snapshot.union_of(audiences: [Snapshot]) -> Snapshot {
   for audience in audiences { hashes.extend(audience.below(cutoff)) }
   numbers.sort_u64s(edit hashes)
   hashes.dedup()
+  hashes.shrink_to_fit()
   Snapshot { hashes, cutoff }
 }
 
