@@ -3,6 +3,7 @@
 ## Open questions
 - **How few samples are "too few"?** SPEC.md doesn't say. We chose fewer than 100, where the error range grows past about 20% either way. An exact count is never unreliable, however small.
 - **How sure is an error range?** We chose 95%.
+- **Should a shortlist's ranges be safe, or narrow?** We chose safe. They allow for the worst case, where all of the campaigns are alike and luck decides, so they're wider than they need be when the winners are clear. The alternative is a plain union's range, which `Snapshot.union_of` on the picks still gives. For the best 5 of 20 equal campaigns, that misses the true reach about five times in six.
 - **May a union outgrow a sketch's table?** Other theta sketches trim a union by lowering its cutoff again. SPEC.md says "always use the lowest cutoff among them", so ours isn't trimmed, and can hold as many hashes as its inputs together.
 - **Do sketches have to be saved, or to withstand chosen visitor numbers?** SPEC.md asks for neither, so there's no file format, and the hash has no secret key.
 
@@ -12,11 +13,11 @@
 3. A sketch holds the hash of every visitor below its cutoff and no others, and its table never grows.
 4. A union, an intersection or a difference uses the lowest cutoff among its inputs, and counts just the right visitors below it. Nobody is said to have missed a campaign that they saw.
 5. A result that rests on too few samples is marked unreliable.
-6. The true count is inside the error range about 19 times in 20, or more often.
+6. The true count is inside the error range about 19 times in 20, or more often. That goes for each gain and reach on a shortlist too.
 7. Each campaign on a shortlist had the largest estimated gain when it was chosen, and none is there twice.
 
 ## Other rules
 - When a new hash doesn't fit, the cutoff falls by a quarter, as many times as it takes. So a sketch that isn't exact usually holds from three quarters of its capacity to all of it.
 - A new visitor who lowers the cutoff can lower the estimate too.
 - A combination is exact only if all of its inputs are. So intersecting an empty sketch with a sampled one gives an unreliable 0, and not an exact one.
-- A campaign's gain is its difference from the union of the earlier picks, at the lowest cutoff among those. A campaign that isn't picked doesn't affect any pick's figures.
+- A campaign's gain is its difference from the union of the earlier picks, at the lowest cutoff among those. A campaign that isn't picked affects no pick's estimates, but it widens their ranges.

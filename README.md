@@ -26,8 +26,8 @@ fn main() {
 ```
 ```text
 video only: about 48704 (46675 to 50820)
-campaign 0 adds about 79152 (76557 to 81834)
-campaign 1 adds about 19486 (18214 to 20846)
+campaign 0 adds about 79152 (76130 to 82293)
+campaign 1 adds about 19486 (18007 to 21085)
 ```
 demo/main.stet is a longer example, which `stet build demo/main.stet -o tmp/demo` builds.
 
@@ -52,7 +52,8 @@ An `Estimate` has `visitors`, a 95% range from `low` to `high`, the number of `s
 
 - A default sketch's range is about 3.3% either way, and four times the capacity halves that. A thin overlap has fewer samples, and a wider range.
 - About one range in 20 misses the true count. In the demo, the video's does, narrowly.
-- Among many campaigns with nearly equal gains, a shortlist picks the one that was overestimated most, so its figures lean high. Picking one at a time may also miss the best set.
+- Among many campaigns with nearly equal gains, a shortlist picks the one that was overestimated most, so its figures lean high. A pick's ranges allow for that, and so they widen with the number of campaigns offered. Among 1,000, a gain's is about twice as wide as a difference's. In the monthly report below, the `low` of the reach is 7% under its estimate after 3 picks of 1,000, and 13% after 50.
+- Picking one at a time may miss the best set.
 - The hash is fixed and can be undone. So a sketch doesn't hide who its sampled visitors are, and someone who chooses visitor numbers could skew it or slow it down.
 
 ## Speed
@@ -109,4 +110,4 @@ Only tested:
 - A snapshot takes at most 16 bytes for each of its hashes, and 1 KB more, however it was made.
 - `Sketch.new` returns, and an estimate prints as shown above.
 
-Tests also compare sketches, merges and shortlists with slow, plain versions. slow/report.sh checks every answer in the monthly report against those of the untuned code, on real vector instructions, with and without AVX-512.
+Tests also compare sketches, merges and shortlists with slow, plain versions. slow/report.sh checks every answer in the monthly report against a recorded digest, on real vector instructions, with and without AVX-512.

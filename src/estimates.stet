@@ -26,7 +26,11 @@ pub Estimate is Shown {
   }
 }
 
-pub fn from_samples(samples: Size, cutoff: Cutoff) -> Estimate {
+// An audience that was chosen by its samples may just be the luckiest of many, or the unluckiest.
+// These are the logarithms of how many. `good` lowers its `low`, and `bad` raises its `high`.
+pub data Luck { good: F64 = 0.0, bad: F64 = 0.0 }
+
+pub fn from_samples(samples: Size, cutoff: Cutoff, luck: Luck = Luck {}) -> Estimate {
   claim result.samples == samples
   claim identical(result.visitors, visitors_for(samples, cutoff))
   claim (result.quality is :exact) == (cutoff == keep_all)
@@ -43,11 +47,11 @@ pub fn from_samples(samples: Size, cutoff: Cutoff) -> Estimate {
     return Estimate { visitors: seen, low: seen, high: seen, samples, quality: :exact }
   }
 
-  // Each visitor is sampled with this chance, so the number of samples is binomial. Allowing half
-  // a sample more each way keeps the range honest when there are only a few.
+  // Each visitor is sampled with this chance, so the number of samples is binomial.
   rate = rate_at(u64(cutoff))
-  fewest = if samples == 0 { 0.0 } else { audience_at(seen - 0.5, -deviations, rate) }
-  most = audience_at(seen + 0.5, deviations, rate)
+  (down, up) = (margin_for(luck.good), margin_for(luck.bad))
+  fewest = if seen <= down.slack { 0.0 } else { audience_at(seen - down.slack, -down.score, rate) }
+  most = audience_at(seen + up.slack, up.score, rate)
   Estimate {
     visitors: (seen / rate).round(),
     low: max(fewest.floor(), seen),  // Each sample is a real visitor.
@@ -55,6 +59,16 @@ pub fn from_samples(samples: Size, cutoff: Cutoff) -> Estimate {
     samples,
     quality: if samples < min_reliable_samples { :unreliable } else { :reliable },
   }
+}
+
+// How far a count of samples may be from its mean: `score` standard deviations and `slack` samples.
+type Margin { score: F64, slack: F64 }
+
+// Half a sample of slack keeps a range honest when there are only a few. The terms in `luck` divide
+// the chance of a miss by the number of choices, the first for a normal tail and the second for a
+// binomial's skew, as in Bernstein's inequality.
+fn margin_for(luck: F64) -> Margin {
+  Margin { score: (deviations * deviations + 2.0 * luck).sqrt(), slack: 0.5 + luck / 3.0 }
 }
 
 // The share of all hashes that are below the cutoff. It's converted in halves, since the prover

@@ -11,6 +11,19 @@ test shown {
   4096, 1024 => "about 4194304 (4067361 to 4325192)"
 }
 
+fn shown_with_luck(samples: Size, one_in: Int, best_of: F64, worst_of: F64) -> Text {
+  "{from_samples(samples, keep_all / one_in, Luck { good: best_of.ln(), bad: worst_of.ln() })}"
+}
+
+// So were these.
+test shown_with_luck {
+  7, 1, 1000.0, 1000.0    => "exactly 7"
+  3000, 16, 20.0, 20.0    => "about 48000 (45388 to 50761)"
+  3000, 16, 15504.0, 1.0  => "about 48000 (44031 to 49701)"
+  4, 1024, 1000.0, 1000.0 => "about 4096 (73 to 30399, unreliable)"
+  2, 1024, 1000.0, 1000.0 => "about 2048 (2 to 27004, unreliable)"
+}
+
 test "an estimate is inside its range, and no less than its samples" (count: u32, highest: u64) {
   cutoff = i128(highest) + 1
   estimate = from_samples(count, cutoff)

@@ -1,5 +1,5 @@
 // Chooses campaigns one at a time, by the most new visitors.
-import ./estimates { Estimate }
+import ./estimates { Estimate, Luck }
 import ./hash_lists
 import ./hash_table { HashTable }
 import ./sampling { Cutoff, keep_all }
@@ -7,6 +7,7 @@ import ./snapshots { Snapshot }
 
 part proofs/shortlists
 
+// Its ranges are wider than a difference's or a union's, since luck may be why it was picked.
 pub data Pick {
   campaign: Size,   // Its position among the campaigns that were offered.
   gain: Estimate,   // The visitors that it adds to the earlier picks.
@@ -67,11 +68,22 @@ pub spec fn has_right_figures(campaigns: [Snapshot], earlier: [Pick], pick: Pick
   opaque
   campaign = campaigns.get(pick.campaign) else return false
   cutoff = cutoff_of(campaigns, earlier + [pick])
+  luck = luck_of_pick(earlier.size, campaigns.size)
   pick.gain.samples == new_samples(campaigns, earlier, campaign)
     and pick.reach.samples
       == hashes_in(campaigns, earlier + [pick]).filter(hash => hash < cutoff).size()
-    and identical(pick.gain, estimates.from_samples(pick.gain.samples, cutoff))
-    and identical(pick.reach, estimates.from_samples(pick.reach.samples, cutoff))
+    and identical(pick.gain, estimates.from_samples(pick.gain.samples, cutoff, luck.gain))
+    and identical(pick.reach, estimates.from_samples(pick.reach.samples, cutoff, luck.reach))
+}
+
+type PickLuck { gain: Luck, reach: Luck }
+
+// A gain could have been any one campaign's. The lucky are picked first, which leaves the unlucky
+// for later. A reach could have been that of any set of this size, and picking only pushes it up.
+fn luck_of_pick(earlier_picks: Int, offered: Int) -> PickLuck {
+  (k, n) = (F64(earlier_picks) + 1.0, F64(offered))
+  ln_sets = (n + 1.0).ln_gamma() - (k + 1.0).ln_gamma() - (n - k + 1.0).ln_gamma()
+  PickLuck { gain: Luck { good: n.ln(), bad: n.ln() }, reach: Luck { good: ln_sets } }
 }
 
 // The union of the picks so far. It's a table and not a Snapshot, so that the time to measure a
@@ -197,8 +209,13 @@ pub fn choose(campaigns: [Snapshot], count: Size) -> List<Pick> {
     spec before = reached
     cutoff_before = reached.cutoff
     reached.add(campaigns[best.campaign])
-    reach = estimates.from_samples(reached.hashes.size, reached.cutoff)
-    pick = Pick { campaign: best.campaign, gain, reach }
+    luck = luck_of_pick(picks.size, campaigns.size)
+    pick = Pick {
+      campaign: best.campaign,
+      gain: estimates.from_samples(gain.samples, reached.cutoff, luck.gain),
+      reach: estimates.from_samples(reached.hashes.size, reached.cutoff, luck.reach),
+    }
+
     proof adds_pick(campaigns, picks, pick, before, reached)
     picks.push(pick)
     prove has_the_rest(others, campaigns, picks)

@@ -1,5 +1,6 @@
-import audience { Pick, Snapshot, shortlist }
+import audience { Estimate, Pick, Snapshot, shortlist }
 import random
+import ../src/estimates { Luck }
 import ./campaigns { Campaign, seen_by }
 
 // Measures every campaign in every round, by the public set operations.
@@ -9,12 +10,25 @@ fn plain_shortlist(offered: [Snapshot], count: Int) -> List<Pick> {
     gains = offered.map(campaign => campaign.difference(reached).estimate())
     best = gains.find_where(gain => gains.all(other => gain.visitors >= other.visitors)) else break
     if gains[best].samples == 0 { break }
+    any_one = F64(offered.size).ln()
+    gain = allowing_for(offered[best].difference(reached), Luck { good: any_one, bad: any_one })
     reached = reached.union(offered[best])
-    picks.push(Pick { campaign: best, gain: gains[best], reach: reached.estimate() })
+    reach = allowing_for(reached, Luck { good: ln_ways(picks.size + 1, offered.size) })
+    picks.push(Pick { campaign: best, gain, reach })
   }
 
   picks
 }
+
+fn allowing_for(snapshot: Snapshot, luck: Luck) -> Estimate {
+  estimates.from_samples(snapshot.hashes.size, snapshot.cutoff, luck)
+}
+
+fn ln_ways(picked: Int, offered: Int) -> F64 {
+  ln_factorial(offered) - ln_factorial(picked) - ln_factorial(offered - picked)
+}
+
+fn ln_factorial(n: Int) -> F64 { F64(n + 1).ln_gamma() }
 
 fn described(picks: [Pick]) -> List<Text> {
   picks.map(pick => "{pick.campaign} adds {pick.gain}, for {pick.reach}")

@@ -141,6 +141,7 @@ proof fn adds_pick(
   require before.is_union_of(campaigns, picks), pick.campaign < campaigns.size
 
   spec campaign = campaigns[pick.campaign]
+  spec luck = luck_of_pick(picks.size, campaigns.size)
 
   require after.cutoff == min(before.cutoff, campaign.cutoff)
   require every hash: u64 {
@@ -150,8 +151,11 @@ proof fn adds_pick(
 
   require pick.gain.samples == before.new_samples_in(campaign),
     pick.reach.samples == after.hashes.size
-  require identical(pick.gain, estimates.from_samples(pick.gain.samples, after.cutoff))
-  require identical(pick.reach, estimates.from_samples(pick.reach.samples, after.cutoff))
+  require identical(pick.gain, estimates.from_samples(pick.gain.samples, after.cutoff, luck.gain))
+  require identical(
+    pick.reach,
+    estimates.from_samples(pick.reach.samples, after.cutoff, luck.reach),
+  )
 
   claim after.is_union_of(campaigns, picks + [pick])
   claim has_right_figures(campaigns, picks, pick)
