@@ -96,7 +96,7 @@ Proved, of the code that callers run, with its table, queue and vector merges:
 | A combination has the lowest cutoff among its inputs. Below that, it holds exactly the union, intersection or difference of their hashes, in order and each once. Nobody is said to have missed a campaign that they saw. | src/snapshots.stet, proved.stet |
 | An exact estimate has no margin, and any other is marked unreliable just when it has fewer than 100 samples. | src/estimates.stet |
 | Each pick on a shortlist had the largest estimated gain, and was the earliest of any that tied. None is there twice. Its `gain` and `reach` come from the right samples and cutoff, and the list only stops early when no campaign has a sample to add. | audience.stet, in the terms of src/shortlists.stet |
-| Adding, estimating, taking a snapshot, combining and shortlisting all finish, and don't panic. | On each of those calls |
+| Making a sketch, adding, estimating, taking a snapshot, combining and shortlisting all finish, and don't panic. | On each of those calls |
 
 Where the proofs stop:
 - They assume that memory doesn't run out, and that Stet's own sort, heap and lists keep their claims.
@@ -108,6 +108,6 @@ Only tested:
 - An estimate is inside its range, and ranges hold the true count about 95% of the time or more.
 - A default sketch's table takes exactly 64 KB, and the rest of a sketch under 700 bytes.
 - A snapshot takes at most 16 bytes for each of its hashes, and 1 KB more, however it was made.
-- `Sketch.new` returns, and an estimate prints as shown above.
+- An estimate prints as shown above.
 
 Tests also compare sketches, merges and shortlists with slow, plain versions. slow/report.sh checks every answer in the monthly report against a recorded digest, on real vector instructions, with and without AVX-512.

@@ -53,6 +53,8 @@ pub spec fn Sketch.sampled(self) -> SpecSet<u64> { sample_of(@visits, @cutoff) }
 // Makes a sketch that counts up to `capacity` different visitors exactly, and estimates from there.
 // It takes 16 bytes for each, after rounding the capacity up to a power of two, and under 700 more.
 pub fn Sketch.new(capacity: Capacity = 4096) -> Sketch {
+  claim never panics
+  claim terminates
   claim result.cutoff == keep_all
   claim result.visits.is_empty() and result.capacity() == capacity
 
