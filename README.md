@@ -100,7 +100,7 @@ Proved, of the code that callers run, with its table, queue and vector merges:
 
 Where the proofs stop:
 - They assume that memory doesn't run out, and that Stet's own sort, heap and lists keep their claims.
-- They say nothing about chance. An estimate that isn't exact is proved to be its samples divided by a rate and rounded, and never to fall as samples are added at one cutoff. That the rate is the cutoff's share of all hashes is only tested.
+- They say nothing about chance. An estimate that isn't exact is proved to be its samples divided by the cutoff's share of all hashes (to 12 digits) and rounded, and never to fall as samples are added at one cutoff.
 - They're about the source, and not the vector instructions that it's compiled to.
 
 Only tested:

@@ -75,8 +75,13 @@ fn margin_for(luck: F64) -> Margin {
 // knows nothing of a float that's made from a whole u64. Only the sum rounds, so it's the same.
 fn rate_at(cutoff: u64) -> F64 {
   require cutoff >= 1
-  claim 1e-20 <= result <= 1.1
+  claim 1e-20 <= result <= 1.0
 
+  // The claims on estimates share this function with the code, so it needs one of its own.
+  spec hashes_below = 2.0 * F64(Int(cutoff / 2)) + F64(Int(cutoff % 2))
+  claim (result * 18_446_744_073_709_551_616.0 - hashes_below).abs() <= hashes_below * 1e-12
+
+  proof halves_add_up(u32(cutoff >> 32), u32.wrap(cutoff), Int(cutoff / 2), Int(cutoff % 2))
   (F64(u32(cutoff >> 32)) + F64(u32.wrap(cutoff)) / half_range) / half_range
 }
 
@@ -112,4 +117,12 @@ proof fn scaling_keeps_counts_in_order(fewer: Size, more: Size, rate: F64) {
   require fewer <= more, 1e-20 <= rate <= 1.1
   claim 0.0 <= (F64(fewer) / rate).round() <= (F64(more) / rate).round()
   claim ((F64(fewer) / rate).round() == 0.0) == (fewer == 0)
+}
+
+proof fn halves_add_up(high: u32, low: u32, pairs: Int, odd: Int) {
+  require 0 <= pairs < 1 << 63, 0 <= odd <= 1
+  require 2 * pairs + odd == Int(high) * (1 << 32) + Int(low)
+
+  spec whole = 2.0 * F64(pairs) + F64(odd)
+  claim (F64(high) * half_range + F64(low) - whole).abs() <= whole * 1e-14
 }
