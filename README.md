@@ -95,6 +95,7 @@ Proved, of the code that callers run, with its table, queue and vector merges:
 | Adding visitors never allocates or raises the cutoff. A table has at least two slots for each hash of its capacity, and fewer than four, or else just eight in all. | src/sketches.stet, src/hash_table.stet |
 | A combination has the lowest cutoff among its inputs. Below that, it holds exactly the union, intersection or difference of their hashes, in order and each once. Nobody is said to have missed a campaign that they saw. | src/snapshots.stet, proved.stet |
 | An exact estimate has no margin, and any other is marked unreliable just when it has fewer than 100 samples. | src/estimates.stet |
+| A sketch's or a combination's estimate is inside its range, up to a trillion visitors and samples. | src/estimates.stet |
 | Each pick on a shortlist had the largest estimated gain, and was the earliest of any that tied. None is there twice. Its `gain` and `reach` come from the right samples and cutoff, and the list only stops early when no campaign has a sample to add. | audience.stet, in the terms of src/shortlists.stet |
 | Making a sketch, adding, estimating, taking a snapshot, combining and shortlisting all finish, and don't panic. | On each of those calls |
 
@@ -105,7 +106,8 @@ Where the proofs stop:
 
 Only tested:
 - The hash samples visitors evenly, and estimates are unbiased.
-- An estimate is inside its range, and ranges hold the true count about 95% of the time or more.
+- Ranges hold the true count about 95% of the time or more, on a shortlist too. No claim says how wide a range is.
+- A pick's estimates, and any of over a trillion visitors, are inside their ranges.
 - A default sketch's table takes exactly 64 KB, and the rest of a sketch under 700 bytes.
 - A snapshot takes at most 16 bytes for each of its hashes, and 1 KB more, however it was made.
 - An estimate prints as shown above.

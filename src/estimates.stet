@@ -42,6 +42,11 @@ pub fn from_samples(samples: Size, cutoff: Cutoff, luck: Luck = Luck {}) -> Esti
     )
   }
 
+  // An estimate is inside its range. Near 2^52 visitors, rounding can put it just outside.
+  claim if luck == Luck {} and samples <= 1 << 40 and result.visitors <= 1e12 {
+    F64(samples) <= result.low <= result.visitors <= result.high
+  }
+
   seen = F64(samples)
   if cutoff == keep_all {
     return Estimate { visitors: seen, low: seen, high: seen, samples, quality: :exact }
@@ -52,6 +57,12 @@ pub fn from_samples(samples: Size, cutoff: Cutoff, luck: Luck = Luck {}) -> Esti
   (down, up) = (margin_for(luck.good), margin_for(luck.bad))
   fewest = if seen <= down.slack { 0.0 } else { audience_at(seen - down.slack, -down.score, rate) }
   most = audience_at(seen + up.slack, up.score, rate)
+  proof if luck == Luck {} and samples <= 1 << 40 {
+    prove 0.0 <= down.score <= 2.0 and down.slack == 0.5
+    prove 0.0 <= up.score <= 2.0 and up.slack == 0.5
+    rounding_keeps_order(samples, rate, fewest, most)
+  }
+
   Estimate {
     visitors: (seen / rate).round(),
     low: max(fewest.floor(), seen),  // Each sample is a real visitor.
@@ -89,6 +100,10 @@ fn rate_at(cutoff: u64) -> F64 {
 // solves n * rate - seen = score * sqrt(n * rate * (1 - rate)) for n. Unlike a margin around the
 // estimate, this doesn't shrink to nothing when there are no samples.
 fn audience_at(seen: F64, score: F64, rate: F64) -> F64 {
+  spec is_moderate = 0.0 <= seen <= 2e12 and 1e-20 <= rate <= 1.0 and -2.0 <= score <= 2.0
+  claim if is_moderate and score <= 0.0 { 0.0 <= result <= (seen + 0.25) / rate }
+  claim if is_moderate and score >= 0.0 { (seen - 0.25) / rate <= result <= 1e40 }
+
   shift = score * (1.0 - rate).sqrt() / 2.0
   root = shift + (shift * shift + seen).sqrt()
   root * root / rate
@@ -125,4 +140,31 @@ proof fn halves_add_up(high: u32, low: u32, pairs: Int, odd: Int) {
 
   spec whole = 2.0 * F64(pairs) + F64(odd)
   claim (F64(high) * half_range + F64(low) - whole).abs() <= whole * 1e-14
+}
+
+proof fn rounding_keeps_order(samples: Size, rate: F64, fewest: F64, most: F64) {
+  spec seen = F64(samples)
+  spec middle = seen / rate
+
+  require samples <= 1 << 40, 1e-20 <= rate <= 1.0
+  require 0.0 <= fewest <= middle <= most <= 1e40
+
+  claim if middle.round() <= 1e12 {
+    seen <= max(fewest.floor(), seen) <= middle.round() <= most.ceil()
+  }
+
+  if middle.round() <= 1e12 {
+    prove seen <= middle <= 2e12
+    prove seen <= middle.round()
+    rounds_between(fewest, middle, most)
+  }
+}
+
+proof fn rounds_between(low: F64, middle: F64, high: F64) {
+  require 0.0 <= low <= middle <= high <= 1e40, middle <= 2e12
+  claim low.floor() <= middle.round() <= high.ceil()
+
+  prove middle.floor() <= middle.round() <= middle.ceil()
+  prove low.floor() <= middle.floor()
+  prove middle.ceil() <= high.ceil()
 }

@@ -31,6 +31,14 @@ test "an estimate is inside its range, and no less than its samples" (count: u32
   expect estimate.high.is_finite()
 }
 
+test "luck only widens a range" (count: u32, highest: u64, good: u16, bad: u16) {
+  cutoff = i128(highest) + 1
+  plain = from_samples(count, cutoff)
+  wide = from_samples(count, cutoff, Luck { good: F64(good) / 4.0, bad: F64(bad) / 4.0 })
+  expect F64(count) <= wide.low <= plain.low
+  expect plain.high <= wide.high and wide.high.is_finite()
+}
+
 test "converting a cutoff in halves loses nothing" (cutoff: u64) {
   for n in [cutoff, ~cutoff, sampling.hash_of(cutoff)] {
     if n > 0 { expect rate_at(n) == F64(n) / F64(keep_all) }
