@@ -112,4 +112,4 @@ Only tested:
 - A snapshot takes at most 16 bytes for each of its hashes, and 1 KB more, however it was made.
 - An estimate prints as shown above.
 
-Tests also compare sketches, merges and shortlists with slow, plain versions. slow/report.sh checks every answer in the monthly report against a recorded digest, on real vector instructions, with and without AVX-512.
+Tests also compare sketches, merges and shortlists with slow, plain versions. Two scripts run real vector instructions, with and without AVX-512. test/vectors.sh compares sketches of odd hashes with plain sets, and slow/report.sh checks every answer in the monthly report against a recorded digest.
