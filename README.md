@@ -53,7 +53,7 @@ An `Estimate` has `visitors`, a 95% range from `low` to `high`, the number of `s
 - A default sketch's range is about 3.3% either way, and four times the capacity halves that. A thin overlap has fewer samples, and a wider range.
 - About one range in 20 misses the true count. In the demo, the video's does, narrowly.
 - Among many campaigns with nearly equal gains, a shortlist picks the one that was overestimated most, so its figures lean high. A pick's ranges allow for that, and so they widen with the number of campaigns offered. Among 1,000, a gain's is about twice as wide as a difference's. In the monthly report below, the `low` of the reach is 7% under its estimate after 3 picks of 1,000, and 13% after 50.
-- Picking one at a time may miss the best set.
+- Picking one at a time may miss the best set. A pick with a low cutoff, from a huge campaign or a small sketch, can also leave smaller campaigns with no samples, and then they aren't picked at all.
 - The hash is fixed and can be undone. So a sketch doesn't hide who its sampled visitors are, and someone who chooses visitor numbers could skew it or slow it down.
 
 ## Speed
