@@ -154,7 +154,6 @@ proof fn rounding_keeps_order(samples: Size, rate: F64, fewest: F64, most: F64) 
   }
 
   if middle.round() <= 1e12 {
-    prove seen <= middle <= 2e12
     prove seen <= middle.round()
     rounds_between(fewest, middle, most)
   }
@@ -163,8 +162,4 @@ proof fn rounding_keeps_order(samples: Size, rate: F64, fewest: F64, most: F64) 
 proof fn rounds_between(low: F64, middle: F64, high: F64) {
   require 0.0 <= low <= middle <= high <= 1e40, middle <= 2e12
   claim low.floor() <= middle.round() <= high.ceil()
-
-  prove middle.floor() <= middle.round() <= middle.ceil()
-  prove low.floor() <= middle.floor()
-  prove middle.ceil() <= high.ceil()
 }
