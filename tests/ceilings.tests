@@ -1,0 +1,13 @@
+// No figure is above the most visitors that its audience can have.
+import ./campaigns { seen_by }
+
+test "no more of a newsletter's readers saw the video than it has" {
+  (newsletter, video) = (seen_by(0, 1000), seen_by(0, 20_000))
+  for both in [newsletter.intersection(video), video.intersection(newsletter)] {
+    expect "{both.estimate()}" == "about 1000 (930 to 1000)"
+    expect both.estimate().samples == 189
+  }
+
+  expect "{video.difference(newsletter).estimate()}" == "about 18693 (18123 to 19281)"
+  expect "{video.union(newsletter).estimate()}" == "about 19755 (19169 to 20360)"
+}
