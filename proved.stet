@@ -1,5 +1,5 @@
 // The rules that take several calls to state, from visits all the way to answers.
-import ./audience { Sketch, Snapshot }
+import ./audience { Estimate, Sketch, Snapshot }
 import ./src/hash_lists { same_members }
 import ./src/samples { hashes_of, sample_of, true_count }
 import ./src/sampling { hash_of, keep_all }
@@ -93,6 +93,20 @@ pub proof fn exact_count_is_true(snapshot: Snapshot, people: [u64]) {
 
   samples.is_exact_while_all_fit(people, 0)
   hash_lists.list_has_sets_size(snapshot.hashes, sample_of(people, snapshot.cutoff))
+}
+
+// No part of an audience that was counted exactly is said to be larger than all of it.
+pub proof fn part_is_no_larger_than_whole(whole: Snapshot, other: Snapshot) {
+  require whole.estimate().quality is :exact
+
+  spec count = whole.estimate().visitors
+  claim is_at_most(whole.intersection(other).estimate(), count)
+  claim is_at_most(other.intersection(whole).estimate(), count)
+  claim is_at_most(whole.difference(other).estimate(), count)
+}
+
+pub spec fn is_at_most(estimate: Estimate, most: F64) -> Bool {
+  not (estimate.visitors > most or estimate.low > most or estimate.high > most)
 }
 
 // Nobody is said to have missed a campaign that they saw.
