@@ -39,6 +39,7 @@ demo/main.stet is a longer example, which `stet build demo/main.stet -o tmp/demo
 | `a.union(b)`, `a.intersection(b)`, `a.difference(b)` | Combines two snapshots into another, at the lower of their cutoffs. |
 | `Snapshot.union_of(snapshots)` | The union of many. |
 | `sketch.estimate()`, `snapshot.estimate()` | Returns an `Estimate`. |
+| `snapshot.ceiling` | The most visitors that it can have, for certain, or none. |
 | `audience.shortlist(snapshots, count)` | Picks up to `count` campaigns, each time the one with the largest estimated gain, or the earliest of those that tie. It stops when none is estimated to add anyone. Each `Pick` has the `campaign`'s position, its `gain`, and the `reach` so far. |
 
 ## Reading an estimate
@@ -55,6 +56,21 @@ An `Estimate` has `visitors`, a 95% range from `low` to `high`, the number of `s
 - Among many campaigns with nearly equal gains, a shortlist picks the one that was overestimated most, so its figures lean high. A pick's ranges allow for that, and so they widen with the number of campaigns offered. Among 1,000, a gain's is about twice as wide as a difference's. In the monthly report below, the `low` of the reach is 7% under its estimate after 3 picks of 1,000, and 13% after 50.
 - Picking one at a time may miss the best set. A pick with a low cutoff, from a huge campaign or a small sketch, can also leave smaller campaigns with no samples, and then they aren't picked at all.
 - The hash is fixed and can be undone. So a sketch doesn't hide who its sampled visitors are, and someone who chooses visitor numbers could skew it or slow it down.
+
+## Ceilings
+An audience may have a ceiling: the most visitors that it can have, for certain. Its estimate is worked out from its samples, and then `visitors`, `low` and `high` are each cut down to the ceiling. Its `samples` and `quality` stay as they are. So a newsletter with exactly 1,000 readers overlaps a large video by "about 1000 (930 to 1000)", though its samples suggest 1,062.
+
+| Audience | Its ceiling |
+|-|-|
+| An exact one, however it was made | Its count |
+| A sketch that has discarded a hash, or its snapshot | None |
+| Any other intersection | The lowest that either input has |
+| Any other difference | Its first input's |
+| Any other union, of two or of many | The sum of its inputs', or none if any has none |
+
+- On a shortlist, a gain is a difference, and a reach is the union of all the picks so far. Campaigns are compared by their gains after the cut.
+- A cut figure leans low on average, since an overestimate is cut and an underestimate isn't raised.
+- A union's ceiling is that sum even where its inputs share visitors. So an audience that isn't exact can have a larger estimate after a union with itself. A sum that's too large for an Int, at over 9 quintillion, counts as none.
 
 ## Speed
 These are for default sketches, on one core of a shared AMD EPYC, where times drift by about 20%.
@@ -95,21 +111,23 @@ Proved, of the code that callers run, with its table, queue and vector merges:
 | Adding visitors never allocates or raises the cutoff. A table has at least two slots for each hash of its capacity, and fewer than four, or else just eight in all. | src/sketches.stet, src/hash_table.stet |
 | A combination has the lowest cutoff among its inputs. Below that, it holds exactly the union, intersection or difference of their hashes, in order and each once. Nobody is said to have missed a campaign that they saw. | src/snapshots.stet, proved.stet |
 | An exact estimate has no margin, and any other is marked unreliable just when it has fewer than 100 samples. | src/estimates.stet |
-| A sketch's or a combination's estimate is inside its range, up to a trillion visitors and samples. | src/estimates.stet |
+| A sketch's or a combination's estimate is inside its range, up to a trillion samples and a trillion visitors before any cut. | src/estimates.stet, src/snapshots.stet |
+| A snapshot or a combination has the ceiling that's given above, and it's never below the true count. | src/sketches.stet, src/snapshots.stet, proved.stet |
+| None of its figures is above that ceiling, and an estimate that was already within it isn't changed. No part of an exact audience is said to be larger than all of it. | src/snapshots.stet, proved.stet |
 | Each pick on a shortlist had the largest estimated gain, and was the earliest of any that tied. None is there twice. Its `gain` and `reach` come from the right samples and cutoff, and the list only stops early when no campaign has a sample to add. | audience.stet, in the terms of src/shortlists.stet |
 | Making a sketch, adding, estimating, taking a snapshot, combining and shortlisting all finish, and don't panic. | On each of those calls |
 
 Where the proofs stop:
 - They assume that memory doesn't run out, and that Stet's own sort, heap and lists keep their claims.
-- They say nothing about chance. An estimate that isn't exact is proved to be its samples divided by the cutoff's share of all hashes (to 12 digits) and rounded, and never to fall as samples are added at one cutoff.
+- They say nothing about chance. An estimate that isn't exact is proved to be its samples divided by the cutoff's share of all hashes (to 12 digits) and rounded, before any cut, and never to fall as samples are added at one cutoff.
 - They're about the source, and not the vector instructions that it's compiled to.
 
 Only tested:
-- The hash samples visitors evenly, and estimates are unbiased.
+- The hash samples visitors evenly, and estimates are unbiased before any cut.
 - Ranges hold the true count about 95% of the time or more, on a shortlist too. No claim says how wide a range is.
 - A pick's estimates, and any of over a trillion visitors, are inside their ranges.
 - A default sketch's table takes exactly 64 KB, and the rest of a sketch under 700 bytes.
 - A snapshot takes at most 16 bytes for each of its hashes, and 1 KB more, however it was made.
 - An estimate prints as shown above.
 
-Tests also compare sketches, merges and shortlists with slow, plain versions. Two scripts run real vector instructions, with and without AVX-512. test/vectors.sh compares sketches of odd hashes with plain sets, and slow/report.sh checks every answer in the monthly report against a recorded digest.
+Tests also compare sketches, merges, ceilings and shortlists with slow, plain versions. Two scripts run real vector instructions, with and without AVX-512. test/vectors.sh compares sketches of odd hashes with plain sets, and slow/report.sh checks every answer in the monthly report against a recorded digest.

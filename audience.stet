@@ -3,6 +3,7 @@
 
 pub module
 
+import ./src/ceilings
 import ./src/estimates
 import ./src/sampling
 import ./src/shortlists
@@ -13,6 +14,7 @@ pub type Sketch = sketches.Sketch
 pub type Capacity = sketches.Capacity
 pub type Snapshot = snapshots.Snapshot
 pub type Cutoff = sampling.Cutoff
+pub type Ceiling = ceilings.Ceiling
 pub type Estimate = estimates.Estimate
 pub type Quality = estimates.Quality
 pub type Pick = shortlists.Pick

@@ -1,5 +1,6 @@
 // The rules that take several calls to state, from visits all the way to answers.
-import ./audience { Estimate, Sketch, Snapshot }
+import ./audience { Sketch, Snapshot }
+import ./src/ceilings { allows }
 import ./src/hash_lists { same_members }
 import ./src/samples { hashes_of, sample_of, true_count }
 import ./src/sampling { hash_of, keep_all }
@@ -99,14 +100,50 @@ pub proof fn exact_count_is_true(snapshot: Snapshot, people: [u64]) {
 pub proof fn part_is_no_larger_than_whole(whole: Snapshot, other: Snapshot) {
   require whole.estimate().quality is :exact
 
-  spec count = whole.estimate().visitors
-  claim is_at_most(whole.intersection(other).estimate(), count)
-  claim is_at_most(other.intersection(whole).estimate(), count)
-  claim is_at_most(whole.difference(other).estimate(), count)
+  spec count = whole.estimate().samples
+  claim whole.intersection(other).estimate().is_within(count)
+  claim other.intersection(whole).estimate().is_within(count)
+  claim whole.difference(other).estimate().is_within(count)
 }
 
-pub spec fn is_at_most(estimate: Estimate, most: F64) -> Bool {
-  not (estimate.visitors > most or estimate.low > most or estimate.high > most)
+// The snapshot is a sample of these people, and its ceiling isn't below their true count.
+pub spec fn stands_for(snapshot: Snapshot, people: [u64]) -> Bool {
+  is_sample(snapshot, people) and allows(snapshot.ceiling, true_count(people))
+}
+
+pub proof fn snapshot_has_a_true_ceiling(sketch: Sketch) {
+  claim if sketch.snapshot() returns snapshot { stands_for(snapshot, sketch.visits) }
+
+  samples.is_exact_while_all_fit(sketch.visits, 0)
+}
+
+pub proof fn combinations_have_true_ceilings(a: Snapshot, in_a: [u64], b: Snapshot, in_b: [u64]) {
+  require stands_for(a, in_a), stands_for(b, in_b)
+
+  spec in_both = in_a.filter(person => in_b.has(person))
+  spec only_in_a = in_a.filter(person => not in_b.has(person))
+  claim stands_for(a.union(b), in_a + in_b)
+  claim stands_for(a.intersection(b), in_both)
+  claim stands_for(a.difference(b), only_in_a)
+
+  combinations_sample_the_truth(a, in_a, b, in_b)
+  exact_ceiling_is_true(a.union(b), in_a + in_b)
+  exact_ceiling_is_true(a.intersection(b), in_both)
+  exact_ceiling_is_true(a.difference(b), only_in_a)
+  samples.count_together_is_at_most_sum(in_a, in_b)
+  samples.count_of_part_is_no_larger(in_both, in_a)
+  samples.count_of_part_is_no_larger(in_both, in_b)
+  samples.count_of_part_is_no_larger(only_in_a, in_a)
+}
+
+pub proof fn union_of_has_a_true_ceiling(snapshots: [Snapshot], people: [List<u64>]) {
+  require people.size == snapshots.size
+  require every at, snapshot in snapshots { stands_for(snapshot, people[at]) }
+  claim stands_for(Snapshot.union_of(snapshots), people.flat_map(each => each))
+
+  union_of_samples_the_truth(snapshots, people)
+  exact_ceiling_is_true(Snapshot.union_of(snapshots), people.flat_map(each => each))
+  total_is_true(snapshots.map(snapshot => snapshot.ceiling), people)
 }
 
 // Nobody is said to have missed a campaign that they saw.
@@ -115,6 +152,26 @@ pub fn is_said_to_miss(seen: Sketch, missed: Sketch, visitor: u64) -> Bool {
 
   proof hash_stands_for_visitor(seen.visits, visitor)
   seen.snapshot().difference(missed.snapshot()).hashes.has(hash_of(visitor))
+}
+
+proof fn exact_ceiling_is_true(snapshot: Snapshot, people: [u64]) {
+  require is_sample(snapshot, people)
+  claim if snapshot.cutoff == keep_all { allows(snapshot.ceiling, true_count(people)) }
+
+  samples.is_exact_while_all_fit(people, 0)
+  hash_lists.list_has_sets_size(snapshot.hashes, sample_of(people, snapshot.cutoff))
+}
+
+proof fn total_is_true(parts: [ceilings.Ceiling?], people: [List<u64>]) {
+  require people.size == parts.size
+  require every at, part in parts { allows(part, true_count(people[at])) }
+  claim allows(ceilings.total(parts), true_count(people.flat_map(each => each)))
+
+  if parts.size > 0 {
+    last = parts.size - 1
+    total_is_true(parts[..last], people[..last])
+    samples.count_together_is_at_most_sum(people[..last].flat_map(each => each), people[last])
+  }
 }
 
 proof fn hash_stands_for_visitor(people: [u64], visitor: u64) {

@@ -1,4 +1,5 @@
 // Turns a count of the hashes below a cutoff into a number of visitors, with an error range.
+import ./ceilings { Ceiling }
 import ./sampling { Cutoff, keep_all }
 
 // With fewer samples than this, the error range can be wider than about 20% either way.
@@ -70,6 +71,25 @@ pub fn from_samples(samples: Size, cutoff: Cutoff, luck: Luck = Luck {}) -> Esti
     samples,
     quality: if samples < min_reliable_samples { :unreliable } else { :reliable },
   }
+}
+
+// The same estimate, with no figure above the ceiling.
+internal fn Estimate.cut_to(self, ceiling: Ceiling?) -> Estimate {
+  Estimate {
+    ..self,
+    visitors: cut(@visitors, ceiling),
+    low: cut(@low, ceiling),
+    high: cut(@high, ceiling),
+  }
+}
+
+pub fn cut(figure: F64, ceiling: Ceiling?) -> F64 {
+  if ceiling is some(most) and figure > F64(most) { F64(most) } else { figure }
+}
+
+pub spec fn Estimate.is_within(self, ceiling: Ceiling?) -> Bool {
+  most = ceiling else return true
+  not (@visitors > F64(most) or @low > F64(most) or @high > F64(most))
 }
 
 // How far a count of samples may be from its mean: `score` standard deviations and `slack` samples.

@@ -33,6 +33,19 @@ pub spec fn cutoff_from(start: Int, visits: [u64], capacity: Int) -> Int {
 // How many different visitors there are.
 pub spec fn true_count(visits: [u64]) -> Int { SpecSet.of(visits).size() }
 
+pub proof fn count_of_part_is_no_larger(part: [u64], whole: [u64]) {
+  require every visitor in part { whole.has(visitor) }
+  claim true_count(part) <= true_count(whole)
+
+  hash_lists.subset_is_no_larger(SpecSet.of(part), SpecSet.of(whole))
+}
+
+pub proof fn count_together_is_at_most_sum(a: [u64], b: [u64]) {
+  claim true_count(a + b) <= true_count(a) + true_count(b)
+
+  hash_lists.grows_by_at_most(SpecSet.of(a), SpecSet.of(b).keys(), SpecSet.of(a + b))
+}
+
 // Nothing is discarded until there are more visitors than the capacity.
 pub proof fn is_exact_while_all_fit(visits: [u64], capacity: Int) {
   claim sample_of(visits, keep_all).size() == true_count(visits)

@@ -1,4 +1,5 @@
 // Chooses campaigns one at a time, by the most new visitors.
+import ./ceilings { Ceiling }
 import ./estimates { Estimate, Luck }
 import ./hash_lists
 import ./hash_table { HashTable }
@@ -43,10 +44,22 @@ pub spec fn new_samples(campaigns: [Snapshot], picks: [Pick], campaign: Snapshot
   )
 }
 
+// The ceiling of a campaign's difference from the picks.
+pub spec fn gain_ceiling(campaigns: [Snapshot], picks: [Pick], campaign: Snapshot) -> Ceiling? {
+  is_exact = cutoff_of(campaigns, picks) == keep_all and campaign.cutoff == keep_all
+  if is_exact { new_samples(campaigns, picks, campaign) } else { campaign.ceiling }
+}
+
+// The sum of the picks' ceilings.
+pub spec fn total_ceiling(campaigns: [Snapshot], picks: [Pick]) -> Ceiling? {
+  ceilings.total(picks.map(pick => campaigns.get(pick.campaign)?.ceiling))
+}
+
 spec fn gain_after(campaigns: [Snapshot], picks: [Pick], campaign: Snapshot) -> F64 {
   opaque
   cutoff = min(cutoff_of(campaigns, picks), campaign.cutoff)
-  estimates.visitors_for(new_samples(campaigns, picks, campaign), cutoff)
+  visitors = estimates.visitors_for(new_samples(campaigns, picks, campaign), cutoff)
+  estimates.cut(visitors, gain_ceiling(campaigns, picks, campaign))
 }
 
 // This campaign adds someone to the earlier picks. No other adds more, and none before it as many.
@@ -69,11 +82,19 @@ pub spec fn has_right_figures(campaigns: [Snapshot], earlier: [Pick], pick: Pick
   campaign = campaigns.get(pick.campaign) else return false
   cutoff = cutoff_of(campaigns, earlier + [pick])
   luck = luck_of_pick(earlier.size, campaigns.size)
+  gain = estimates.from_samples(pick.gain.samples, cutoff, luck.gain)
+  reach = estimates.from_samples(pick.reach.samples, cutoff, luck.reach)
+  reach_ceiling: Ceiling? = if cutoff == keep_all {
+    pick.reach.samples
+  } else {
+    total_ceiling(campaigns, earlier + [pick])
+  }
+
   pick.gain.samples == new_samples(campaigns, earlier, campaign)
     and pick.reach.samples
       == hashes_in(campaigns, earlier + [pick]).filter(hash => hash < cutoff).size()
-    and identical(pick.gain, estimates.from_samples(pick.gain.samples, cutoff, luck.gain))
-    and identical(pick.reach, estimates.from_samples(pick.reach.samples, cutoff, luck.reach))
+    and identical(pick.gain, gain.cut_to(gain_ceiling(campaigns, earlier, campaign)))
+    and identical(pick.reach, reach.cut_to(reach_ceiling))
 }
 
 type PickLuck { gain: Luck, reach: Luck }
@@ -86,14 +107,27 @@ fn luck_of_pick(earlier_picks: Int, offered: Int) -> PickLuck {
   PickLuck { gain: Luck { good: n.ln(), bad: n.ln() }, reach: Luck { good: ln_sets } }
 }
 
+// All that an estimate needs to know of an audience.
+type Measure { samples: Size, cutoff: Cutoff, ceiling: Ceiling? }
+
+fn Measure.new(samples: Size, cutoff: Cutoff, from_inputs: Ceiling?) -> Measure {
+  Measure { samples, cutoff, ceiling: ceilings.of_audience(samples, cutoff, from_inputs) }
+}
+
+fn Measure.estimate(self, luck: Luck = Luck {}) -> Estimate {
+  estimates.from_samples(@samples, @cutoff, luck).cut_to(@ceiling)
+}
+
 // The union of the picks so far. It's a table and not a Snapshot, so that the time to measure a
 // campaign against it doesn't grow with each pick.
-type Reached { hashes: HashTable, cutoff: Cutoff }
+type Reached { hashes: HashTable, cutoff: Cutoff, total_ceiling: Ceiling? }
 
 spec fn Reached.is_union_of(self, campaigns: [Snapshot], picks: [Pick]) -> Bool {
-  @cutoff == cutoff_of(campaigns, picks) and every hash: u64 {
-    @hashes.held().has(hash) == (hash < @cutoff and hashes_in(campaigns, picks).has(hash))
-  }
+  @cutoff == cutoff_of(campaigns, picks)
+    and @total_ceiling == total_ceiling(campaigns, picks)
+    and every hash: u64 {
+      @hashes.held().has(hash) == (hash < @cutoff and hashes_in(campaigns, picks).has(hash))
+    }
 }
 
 spec fn Reached.new_samples_in(self, campaign: Snapshot) -> Size {
@@ -101,31 +135,33 @@ spec fn Reached.new_samples_in(self, campaign: Snapshot) -> Size {
 }
 
 spec fn Reached.visitors_from(self, campaign: Snapshot) -> F64 {
-  estimates.visitors_for(@new_samples_in(campaign), min(@cutoff, campaign.cutoff))
+  gain = Measure.new(@new_samples_in(campaign), min(@cutoff, campaign.cutoff), campaign.ceiling)
+  estimates.cut(estimates.visitors_for(gain.samples, gain.cutoff), gain.ceiling)
 }
 
 // What the campaign would add if none of its visitors had been reached.
-fn Reached.most_gain_from(self, campaign: Snapshot) -> Estimate {
-  claim @visitors_from(campaign) <= result.visitors
+fn Reached.most_gain_from(self, campaign: Snapshot) -> Measure {
+  claim @visitors_from(campaign) <= result.estimate().visitors
 
   cutoff = min(@cutoff, campaign.cutoff)
   hashes = campaign.below(cutoff)
   proof estimates.grows_with_samples(@new_samples_in(campaign), hashes.size, cutoff)
-  estimates.from_samples(hashes.size, cutoff)
+  Measure.new(hashes.size, cutoff, campaign.ceiling)
 }
 
-simd fn Reached.gain_from(self, campaign: Snapshot) -> Estimate {
+simd fn Reached.gain_from(self, campaign: Snapshot) -> Measure {
   claim result.samples == @new_samples_in(campaign)
-    and identical(result.visitors, @visitors_from(campaign))
-  claim identical(result, estimates.from_samples(result.samples, min(@cutoff, campaign.cutoff)))
+    and identical(result.estimate().visitors, @visitors_from(campaign))
+  claim result == Measure.new(result.samples, min(@cutoff, campaign.cutoff), campaign.ceiling)
 
   cutoff = min(@cutoff, campaign.cutoff)
   hashes = campaign.below(cutoff)
-  estimates.from_samples(hashes.count(hash => not @hashes.has(hash)), cutoff)
+  Measure.new(hashes.count(hash => not @hashes.has(hash)), cutoff, campaign.ceiling)
 }
 
 fn Reached.add(edit self, campaign: Snapshot) {
   claim @cutoff == min(old @cutoff, campaign.cutoff)
+  claim @total_ceiling == ceilings.sum(old @total_ceiling, campaign.ceiling)
   claim if every hash: u64 {
     if (old @hashes).held().has(hash) { hash < old @cutoff }
   } {
@@ -140,6 +176,7 @@ fn Reached.add(edit self, campaign: Snapshot) {
     @hashes.keep_below(@cutoff)
   }
 
+  @total_ceiling = ceilings.sum(@total_ceiling, campaign.ceiling)
   hashes = campaign.below(@cutoff)
   @hashes.reserve(hashes.size)
   if @hashes.add_while_room(hashes) < hashes.size { panic("room was reserved") }
@@ -158,7 +195,7 @@ fn ranked(campaigns: [Snapshot], positions: [Size], reached: Reached) -> Heap<Ca
   claim every at in positions { is_queued(result.items(), at) }
 
   candidates = positions.map(at => {
-    Candidate { campaign: at, gain: reached.most_gain_from(campaigns[at]).visitors }
+    Candidate { campaign: at, gain: reached.most_gain_from(campaigns[at]).estimate().visitors }
   })
 
   Heap.of(candidates, is_ahead)
@@ -174,7 +211,8 @@ pub fn choose(campaigns: [Snapshot], count: Size) -> List<Pick> {
     every campaign in campaigns { new_samples(campaigns, result, campaign) == 0 }
   }
 
-  var reached = Reached { hashes: HashTable.new(0), cutoff: keep_all }, picks = List<Pick>()
+  var reached = Reached { hashes: HashTable.new(0), cutoff: keep_all, total_ceiling: 0 }
+  var picks = List<Pick>()
   var queue = ranked(campaigns, List.filled_by(campaigns.size, at => Size(at)), reached)
   while picks.size < count {
     invariant picks.size <= count and reached.is_union_of(campaigns, picks)
@@ -196,8 +234,8 @@ pub fn choose(campaigns: [Snapshot], count: Size) -> List<Pick> {
     // While the cutoff stays put, a gain can only shrink. So if the leader's is as large as it was
     // ranked, it's the largest, and the others don't have to be measured.
     gain = reached.gain_from(campaigns[best.campaign])
-    if gain.visitors < best.gain {
-      measured = Candidate { ..best, gain: gain.visitors }
+    measured = Candidate { ..best, gain: gain.estimate().visitors }
+    if measured.gain < best.gain {
       proof bounds_can_be_ranked(others + [measured], campaigns, reached)
       queue.push(measured, is_ahead)
       proof pop_keeps_others(queue.items(), others, measured)
@@ -209,11 +247,12 @@ pub fn choose(campaigns: [Snapshot], count: Size) -> List<Pick> {
     spec before = reached
     cutoff_before = reached.cutoff
     reached.add(campaigns[best.campaign])
+    reach = Measure.new(reached.hashes.size, reached.cutoff, reached.total_ceiling)
     luck = luck_of_pick(picks.size, campaigns.size)
     pick = Pick {
       campaign: best.campaign,
-      gain: estimates.from_samples(gain.samples, reached.cutoff, luck.gain),
-      reach: estimates.from_samples(reached.hashes.size, reached.cutoff, luck.reach),
+      gain: gain.estimate(luck.gain),
+      reach: reach.estimate(luck.reach),
     }
 
     proof adds_pick(campaigns, picks, pick, before, reached)

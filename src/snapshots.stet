@@ -1,5 +1,6 @@
 // A sketch's contents in the form that's quickest to combine.
 import sorted/numbers
+import ./ceilings { Ceiling }
 import ./estimates { Estimate }
 import ./hash_lists { is_ascending }
 import ./matching
@@ -8,15 +9,30 @@ import ./sampling { Cutoff, keep_all }
 import ./unions
 
 // A sample of an audience: its hashes that are below the cutoff, in ascending order.
-pub type Snapshot { pub readonly hashes: List<u64>, pub readonly cutoff: Cutoff }
+pub type Snapshot {
+  pub readonly hashes: List<u64>,
+  pub readonly cutoff: Cutoff,
+  pub readonly ceiling: Ceiling?,
+}
   claim is_ascending(@hashes)
   claim every hash in @hashes { hash < @cutoff }
+  claim if @cutoff == keep_all { @ceiling == @hashes.size }
+  claim ceilings.allows(@ceiling, @hashes.size)
 
 pub fn from_sorted(take hashes: List<u64>, cutoff: Cutoff) -> Snapshot {
   require every i in 1..hashes.size { hashes[i - 1] < hashes[i] }
   require every hash in hashes { hash < cutoff }
+  claim if cutoff < keep_all { result.ceiling is none }
 
-  Snapshot { hashes, cutoff }
+  Snapshot.new(hashes, cutoff, none)
+}
+
+inline fn Snapshot.new(take hashes: List<u64>, cutoff: Cutoff, from_inputs: Ceiling?) -> Snapshot {
+  proved require is_ascending(hashes) and every hash in hashes { hash < cutoff }
+  proved require ceilings.allows(from_inputs, hashes.size)
+
+  ceiling = ceilings.of_audience(hashes.size, cutoff, from_inputs)
+  Snapshot { hashes, cutoff, ceiling }
 }
 
 // How many visitors are in this audience.
@@ -24,10 +40,19 @@ pub fn Snapshot.estimate(self) -> Estimate {
   claim never panics
   claim terminates
   claim result.samples == @hashes.size
-  claim identical(result, estimates.from_samples(result.samples, @cutoff))
+  claim identical(result, estimates.from_samples(result.samples, @cutoff).cut_to(@ceiling))
   claim (result.quality is :exact) == (@cutoff == keep_all)
+  claim (result.quality is :unreliable) == (@cutoff < keep_all and @hashes.size < 100)
+  claim result.is_within(@ceiling)
 
-  estimates.from_samples(@hashes.size, @cutoff)
+  // The cut changes nothing that it needn't, and leaves an estimate inside its range.
+  spec uncut = estimates.from_samples(@hashes.size, @cutoff)
+  claim if @cutoff == keep_all or uncut.is_within(@ceiling) { identical(result, uncut) }
+  claim if result.samples <= 1 << 40 and uncut.visitors <= 1e12 {
+    F64(result.samples) <= result.low <= result.visitors <= result.high
+  }
+
+  estimates.from_samples(@hashes.size, @cutoff).cut_to(@ceiling)
 }
 
 // The visitors who are in either audience.
@@ -40,8 +65,12 @@ pub fn Snapshot.union(self, other: Snapshot) -> Snapshot {
       == (hash < result.cutoff and (@hashes.has(hash) or other.hashes.has(hash)))
   }
 
+  claim if result.cutoff < keep_all { result.ceiling == ceilings.total([@ceiling, other.ceiling]) }
+
   cutoff = min(@cutoff, other.cutoff)
-  Snapshot { hashes: unions.union(@below(cutoff), other.below(cutoff)), cutoff }
+  hashes = unions.union(@below(cutoff), other.below(cutoff))
+  proof pigeonhole(hashes, hash => hash, @hashes + other.hashes)
+  Snapshot.new(hashes, cutoff, ceilings.sum(@ceiling, other.ceiling))
 }
 
 // The visitors who are in both audiences.
@@ -54,8 +83,20 @@ pub fn Snapshot.intersection(self, other: Snapshot) -> Snapshot {
       == (hash < result.cutoff and @hashes.has(hash) and other.hashes.has(hash))
   }
 
+  // Unless it's exact, it has the lowest ceiling that either input has.
+  claim if result.cutoff < keep_all {
+    result.ceiling == @ceiling or result.ceiling == other.ceiling
+  }
+
+  claim every input in [@ceiling, other.ceiling] {
+    if input is some(most) { result.ceiling is some(own) and own <= most }
+  }
+
   cutoff = min(@cutoff, other.cutoff)
-  Snapshot { hashes: merges.intersection(@below(cutoff), other.below(cutoff)), cutoff }
+  hashes = merges.intersection(@below(cutoff), other.below(cutoff))
+  proof pigeonhole(hashes, hash => hash, @hashes)
+  proof pigeonhole(hashes, hash => hash, other.hashes)
+  Snapshot.new(hashes, cutoff, ceilings.lowest(@ceiling, other.ceiling))
 }
 
 // The visitors who are in this audience, and not in the other.
@@ -68,9 +109,13 @@ pub fn Snapshot.difference(self, other: Snapshot) -> Snapshot {
       == (hash < result.cutoff and @hashes.has(hash) and not other.hashes.has(hash))
   }
 
+  claim if result.cutoff < keep_all { result.ceiling == @ceiling }
+
   // Above its own cutoff, the other can't tell whom it missed.
   cutoff = min(@cutoff, other.cutoff)
-  Snapshot { hashes: merges.difference(@below(cutoff), other.hashes), cutoff }
+  hashes = merges.difference(@below(cutoff), other.hashes)
+  proof pigeonhole(hashes, hash => hash, @hashes)
+  Snapshot.new(hashes, cutoff, @ceiling)
 }
 
 // The visitors who are in any of these audiences. It sorts all of their sampled hashes together. On
@@ -86,13 +131,44 @@ pub fn Snapshot.union_of(audiences: [Snapshot]) -> Snapshot {
       == (hash < result.cutoff and any audience in audiences { audience.hashes.has(hash) })
   }
 
-  var cutoff: Cutoff = keep_all, hashes = List<u64>()
+  claim if result.cutoff < keep_all {
+    result.ceiling == ceilings.total(audiences.map(audience => audience.ceiling))
+  }
+
+  var cutoff: Cutoff = keep_all
   for audience in audiences { cutoff = min(cutoff, audience.cutoff) }
+  hashes = all_below(audiences, cutoff)
+  proof pigeonhole(hashes, hash => hash, audiences.flat_map(audience => audience.hashes))
+  Snapshot.new(hashes, cutoff, total_ceiling(audiences))
+}
+
+fn all_below(audiences: [Snapshot], cutoff: Cutoff) -> List<u64> {
+  claim is_ascending(result)
+  claim every hash: u64 {
+    result.has(hash) == (hash < cutoff and any audience in audiences { audience.hashes.has(hash) })
+  }
+
+  var hashes = List<u64>()
   for audience in audiences { hashes.extend(audience.below(cutoff)) }
   numbers.sort_u64s(edit hashes)
   hashes.dedup()
   hashes.shrink_to_fit()
-  Snapshot { hashes, cutoff }
+  hashes
+}
+
+fn total_ceiling(audiences: [Snapshot]) -> Ceiling? {
+  claim result == ceilings.total(audiences.map(audience => audience.ceiling))
+  claim ceilings.allows(result, audiences.flat_map(audience => audience.hashes).size)
+
+  var total: Ceiling? = 0
+  for _done, audience in audiences {
+    invariant total == ceilings.total(audiences[.._done].map(each => each.ceiling))
+    invariant ceilings.allows(total, audiences[.._done].flat_map(each => each.hashes).size)
+
+    total = ceilings.sum(total, audience.ceiling)
+  }
+
+  total
 }
 
 // Its hashes that are below this cutoff.

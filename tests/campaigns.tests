@@ -13,6 +13,12 @@ pub fn Campaign.snapshot(self) -> Snapshot {
   sketch.snapshot()
 }
 
+// Each of its samples stands for about 315 visitors.
+pub fn wide() -> Snapshot { seen_by(0, 20_000, 64) }
+
+// Two of its 100 visitors are below the cutoff of `wide`.
+pub fn flyer() -> Snapshot { seen_by(20_900, 21_000) }
+
 // A campaign that was seen by the visitors numbered `from..to`.
 pub fn seen_by(from: Int, to: Int, capacity: Capacity = 4096) -> Snapshot {
   var sketch = Sketch.new(capacity)

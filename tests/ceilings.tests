@@ -1,5 +1,6 @@
 // No figure is above the most visitors that its audience can have.
-import ./campaigns { Campaign, seen_by }
+import audience { Snapshot }
+import ./campaigns { Campaign, flyer, seen_by, wide }
 import ./known { Step, made_from, plain_estimate }
 
 test "no more of a newsletter's readers saw the video than it has" {
@@ -13,8 +14,41 @@ test "no more of a newsletter's readers saw the video than it has" {
   expect "{video.union(newsletter).estimate()}" == "about 19755 (19169 to 20360)"
 }
 
+test "no part of an empty campaign has anyone" {
+  (empty, video) = (seen_by(0, 0), seen_by(0, 20_000))
+  expect "{empty.intersection(video).estimate()}" == "about 0 (0 to 0, unreliable)"
+  expect "{empty.difference(video).estimate()}" == "about 0 (0 to 0, unreliable)"
+}
+
+test "a low is cut too, and the samples and quality stay" {
+  missed = flyer().difference(wide()).estimate()
+  expect "{missed}" == "about 100 (100 to 100, unreliable)" and missed.samples == 2
+  expect "{flyer().intersection(wide()).estimate()}" == "about 0 (0 to 100, unreliable)"
+}
+
+test "a union is cut to the sum of its inputs' ceilings, even if they share visitors" {
+  (a, b) = (flyer().difference(wide()), seen_by(21_300, 21_400).difference(wide()))
+  for either in [a.union(b), Snapshot.union_of([a, b])] {
+    expect "{either.estimate()}" == "about 200 (200 to 200, unreliable)"
+    expect either.estimate().samples == 4
+  }
+
+  expect "{a.union(a).estimate()}" == "about 200 (109 to 200, unreliable)"
+}
+
+test "a ceiling that outgrows an Int is dropped" {
+  var doubled = flyer().difference(wide())
+  for _ in 0..56 { doubled = doubled.union(doubled) }
+  expect doubled.ceiling == 100 << 56
+  for again in [doubled.union(doubled), Snapshot.union_of([doubled, doubled, flyer()])] {
+    expect again.ceiling is none
+    expect "{again.estimate()}" == "about 631 (109 to 2540, unreliable)"
+  }
+}
+
 test "however an audience was made, it's cut to its ceiling" (all: [Campaign], steps: [Step]) {
   for made in made_from(all, steps) {
+    expect made.snapshot.ceiling == made.ceiling
     expect made.snapshot.estimate() == plain_estimate(made.snapshot, made.ceiling)
     if made.ceiling is some(most) { expect made.everyone.size <= most }
   }

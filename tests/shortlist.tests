@@ -1,7 +1,8 @@
 import audience { Estimate, Pick, Snapshot, shortlist }
 import random
 import ../src/estimates { Luck }
-import ./campaigns { Campaign, seen_by }
+import ./campaigns { Campaign, flyer, seen_by, wide }
+import ./known { Step, made_from, plain_estimate }
 
 // Measures every campaign in every round, by the public set operations.
 fn plain_shortlist(offered: [Snapshot], count: Int) -> List<Pick> {
@@ -12,7 +13,7 @@ fn plain_shortlist(offered: [Snapshot], count: Int) -> List<Pick> {
     if gains[best].samples == 0 { break }
     any_one = F64(offered.size).ln()
     gain = allowing_for(offered[best].difference(reached), Luck { good: any_one, bad: any_one })
-    reached = reached.union(offered[best])
+    reached = Snapshot.union_of(picks.map(pick => offered[pick.campaign]) + [offered[best]])
     reach = allowing_for(reached, Luck { good: ln_ways(picks.size + 1, offered.size) })
     picks.push(Pick { campaign: best, gain, reach })
   }
@@ -21,7 +22,7 @@ fn plain_shortlist(offered: [Snapshot], count: Int) -> List<Pick> {
 }
 
 fn allowing_for(snapshot: Snapshot, luck: Luck) -> Estimate {
-  estimates.from_samples(snapshot.hashes.size, snapshot.cutoff, luck)
+  plain_estimate(snapshot, snapshot.ceiling, luck)
 }
 
 fn ln_ways(picked: Int, offered: Int) -> F64 {
@@ -57,11 +58,20 @@ test "there may be nothing to pick" {
 }
 
 test "a gain that grows when the cutoff falls is noticed" {
-  // Two visitors with the least hashes outweigh five with the greatest, once there's a cutoff.
+  // Two visitors with the least hashes outweigh five with middling ones, once the cutoff is low.
+  // Each sketch discards its greatest hash, so that no ceiling holds its gain down.
+  two = Campaign { visits: [:least(0), :least(1), :greatest(0)], capacity: 2 }
+  var six = Campaign { visits: [:least(9), :greatest(0)], capacity: 6 }
+  for n in 0..5 { six.visits.push(:anywhere(u64((1 << 62) + n))) }
+  offered = [seen_by(0, 1000, 10), six.snapshot(), two.snapshot()]
+  expect shortlist(offered, 2).map(pick => pick.campaign) == [0, 2]
+}
+
+test "a gain doesn't grow past its ceiling when the cutoff falls" {
   two = Campaign { visits: [:least(0), :least(1)], capacity: 9 }
   five = Campaign { visits: List.filled_by(5, n => :greatest(u8(n))), capacity: 9 }
   offered = [seen_by(0, 1000, 10), five.snapshot().union(one_visitor()), two.snapshot()]
-  expect shortlist(offered, 2).map(pick => pick.campaign) == [0, 2]
+  expect shortlist(offered, 2).map(pick => pick.campaign) == [0, 1]
 }
 
 fn one_visitor() -> Snapshot { Campaign { visits: [:least(9)], capacity: 1 }.snapshot() }
@@ -72,11 +82,29 @@ test "a pick's gain is unreliable if few of its samples are new" {
   expect picks.all(pick => pick.reach.quality is :reliable)
 }
 
+test "campaigns are compared by their gains after the cut" {
+  picks = shortlist([wide(), flyer(), seen_by(34_000, 35_000)], 3)
+  expect picks.map(pick => pick.campaign) == [0, 2, 1]
+  expect "{picks[1].gain}" == "about 315 (1 to 1000, unreliable)"
+  expect "{picks[2].gain}" == "about 100 (49 to 100, unreliable)"
+  expect picks.map(pick => pick.reach.visitors) == [20_182.0, 20_497.0, 21_128.0]
+}
+
+test "a reach that isn't exact is cut to the sum of all its picks' ceilings" {
+  picks = shortlist([seen_by(0, 300), seen_by(150, 450), flyer().difference(wide())], 3)
+  expect picks.map(pick => pick.reach.high) == [300.0, 450.0, 700.0]
+}
+
 test "a shortlist agrees with the plain one" (all: [Campaign], count: u8) {
   offered = all.map(campaign => campaign.snapshot())
   picks = shortlist(offered, count)
   expect picks == plain_shortlist(offered, count)
   expect Set.of(picks.map(pick => pick.campaign)).size == picks.size
+}
+
+test "it agrees on campaigns that are combinations" (all: [Campaign], steps: [Step], count: u8) {
+  offered = made_from(all, steps).last_items(8).map(made => made.snapshot)
+  expect shortlist(offered, count) == plain_shortlist(offered, count)
 }
 
 test "it agrees on many overlapping campaigns with different cutoffs" (seed: Int) {

@@ -81,6 +81,8 @@ proof fn measures_gain(campaigns: [Snapshot], picks: [Pick], reached: Reached, a
   claim if is_picked(picks, at) { samples == 0 }
 
   estimates.grows_with_samples(samples, samples, min(reached.cutoff, campaigns[at].cutoff))
+  prove samples <= campaigns[at].hashes.size
+  prove ceilings.allows(gain_ceiling(campaigns, picks, campaigns[at]), samples)
   picked_adds_nothing(campaigns, picks, at)
 }
 
@@ -144,6 +146,7 @@ proof fn adds_pick(
   spec luck = luck_of_pick(picks.size, campaigns.size)
 
   require after.cutoff == min(before.cutoff, campaign.cutoff)
+  require after.total_ceiling == ceilings.sum(before.total_ceiling, campaign.ceiling)
   require every hash: u64 {
     after.hashes.held().has(hash)
       == (hash < after.cutoff and (before.hashes.held().has(hash) or campaign.hashes.has(hash)))
@@ -151,11 +154,12 @@ proof fn adds_pick(
 
   require pick.gain.samples == before.new_samples_in(campaign),
     pick.reach.samples == after.hashes.size
-  require identical(pick.gain, estimates.from_samples(pick.gain.samples, after.cutoff, luck.gain))
-  require identical(
-    pick.reach,
-    estimates.from_samples(pick.reach.samples, after.cutoff, luck.reach),
-  )
+
+  spec gain = Measure.new(pick.gain.samples, after.cutoff, campaign.ceiling)
+  spec reach = Measure.new(pick.reach.samples, after.cutoff, after.total_ceiling)
+
+  require identical(pick.gain, gain.estimate(luck.gain))
+  require identical(pick.reach, reach.estimate(luck.reach))
 
   claim after.is_union_of(campaigns, picks + [pick])
   claim has_right_figures(campaigns, picks, pick)
