@@ -95,6 +95,12 @@ test "a reach that isn't exact is cut to the sum of all its picks' ceilings" {
   expect picks.map(pick => pick.reach.high) == [300.0, 450.0, 700.0]
 }
 
+test "a campaign that has no sample left is listed, with an unreliable gain of 0" {
+  picks = shortlist([seen_by(0, 5_000_000), seen_by(5_000_000, 5_001_000)], 2)
+  expect picks.map(pick => pick.campaign) == [0, 1]
+  expect "{picks[1].gain}" == "about 0 (0 to 1000, unreliable)"
+}
+
 test "a shortlist agrees with the plain one" (all: [Campaign], count: u8) {
   offered = all.map(campaign => campaign.snapshot())
   picks = shortlist(offered, count)
