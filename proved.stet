@@ -1,5 +1,5 @@
 // The rules that take several calls to state, from visits all the way to answers.
-import ./audience { Sketch, Snapshot }
+import ./audience { Pick, Sketch, Snapshot, shortlist }
 import ./src/ceilings { allows }
 import ./src/hash_lists { same_members }
 import ./src/samples { hashes_of, sample_of, true_count }
@@ -144,6 +144,24 @@ pub proof fn union_of_has_a_true_ceiling(snapshots: [Snapshot], people: [List<u6
   union_of_samples_the_truth(snapshots, people)
   exact_ceiling_is_true(Snapshot.union_of(snapshots), people.flat_map(each => each))
   total_is_true(snapshots.map(snapshot => snapshot.ceiling), people)
+}
+
+// Everyone who saw a campaign that was picked.
+pub spec fn reached_by(picks: [Pick], people: [List<u64>]) -> [u64] {
+  picks.flat_map(pick => people.get(pick.campaign) else [])
+}
+
+// If a shortlist stops early, no campaign that it left out has a single new visitor.
+pub proof fn stopping_early_misses_nobody(campaigns: [Snapshot], people: [List<u64>], count: Size) {
+  require people.size == campaigns.size
+  require every at, campaign in campaigns { stands_for(campaign, people[at]) }
+
+  spec picks = shortlist(campaigns, count)
+  claim if picks.size < count {
+    every visitors in people {
+      every visitor in visitors { reached_by(picks, people).has(visitor) }
+    }
+  }
 }
 
 // Nobody is said to have missed a campaign that they saw.

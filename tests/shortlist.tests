@@ -2,7 +2,7 @@ import audience { Estimate, Pick, Snapshot, shortlist }
 import random
 import ../src/estimates { Luck }
 import ./campaigns { Campaign, flyer, seen_by, wide }
-import ./known { Step, made_from, plain_estimate }
+import ./known { Known, Step, made_from, plain_estimate }
 
 // Measures every campaign in every round, by the public set operations.
 fn plain_shortlist(offered: [Snapshot], count: Int) -> List<Pick> {
@@ -99,6 +99,13 @@ test "a campaign that has no sample left is listed, with an unreliable gain of 0
   picks = shortlist([seen_by(0, 5_000_000), seen_by(5_000_000, 5_001_000)], 2)
   expect picks.map(pick => pick.campaign) == [0, 1]
   expect "{picks[1].gain}" == "about 0 (0 to 1000, unreliable)"
+}
+
+test "a shortlist that stops early has reached everyone" (all: [Campaign], steps: [Step]) {
+  offered = made_from(all, steps).last_items(8)
+  picks = shortlist(offered.map(made => made.snapshot), 9)
+  reached = Known.union_of(picks.map(pick => offered[pick.campaign]))
+  for campaign in offered { expect reached.everyone.has_all(campaign.everyone) }
 }
 
 test "a shortlist agrees with the plain one" (all: [Campaign], count: u8) {
