@@ -17,6 +17,7 @@
 6. The true count is inside the error range about 19 times in 20, or more often. That goes for each gain and reach on a shortlist too.
 7. Each pick had the largest gain, as it's reported, among the campaigns not yet picked, and none is there twice.
 8. No estimate, low or high is above its audience's ceiling, and no ceiling is below the true count.
+9. If a shortlist is shorter than I asked for, no campaign that it left out has a single new visitor.
 
 ## Other rules
 - When a new hash doesn't fit, the cutoff falls by a quarter, as many times as it takes. So a sketch that isn't exact usually holds from three quarters of its capacity to all of it.
@@ -24,3 +25,4 @@
 - A combination is exact only if all of its inputs are. So intersecting an empty sketch with a sampled one gives an unreliable 0, and not an exact one.
 - A campaign's gain is its difference from the union of the earlier picks, at the lowest cutoff among those. A campaign that isn't picked affects no pick's estimates, but it widens their ranges.
 - A reach is one union of all the picks, and not a chain of unions. So once it isn't exact, its ceiling is the sum of the picks' own, even if the first few were known to overlap.
+- A campaign that exact picks have covered is passed over only while the reach is exact. After that its gain's ceiling is its own count, so it can be picked with a gain of 0.

@@ -40,7 +40,7 @@ demo/main.stet is a longer example, which `stet build demo/main.stet -o tmp/demo
 | `Snapshot.union_of(snapshots)` | The union of many. |
 | `sketch.estimate()`, `snapshot.estimate()` | Returns an `Estimate`. |
 | `snapshot.ceiling` | The most visitors that it can have, for certain, or none. |
-| `audience.shortlist(snapshots, count)` | Picks up to `count` campaigns, each time the one with the largest estimated gain, or the earliest of those that tie. It stops when none is estimated to add anyone. Each `Pick` has the `campaign`'s position, its `gain`, and the `reach` so far. |
+| `audience.shortlist(snapshots, count)` | Picks up to `count` campaigns, each time the one with the largest estimated gain, or the earliest of those that tie. It passes over a campaign only while that's certain to add nobody, which is when its gain's ceiling is 0. Each `Pick` has the `campaign`'s position, its `gain`, and the `reach` so far. |
 
 ## Reading an estimate
 An `Estimate` has `visitors`, a 95% range from `low` to `high`, the number of `samples` (hashes) behind it, and a `quality`:
@@ -54,7 +54,8 @@ An `Estimate` has `visitors`, a 95% range from `low` to `high`, the number of `s
 - A default sketch's range is about 3.3% either way, and four times the capacity halves that. A thin overlap has fewer samples, and a wider range.
 - About one range in 20 misses the true count. In the demo, the video's does, narrowly.
 - Among many campaigns with nearly equal gains, a shortlist picks the one that was overestimated most, so its figures lean high. A pick's ranges allow for that, and so they widen with the number of campaigns offered. Among 1,000, a gain's is about twice as wide as a difference's. In the monthly report below, the `low` of the reach is 7% under its estimate after 3 picks of 1,000, and 13% after 50.
-- Picking one at a time may miss the best set. A pick with a low cutoff, from a huge campaign or a small sketch, can also leave smaller campaigns with no samples, and then they aren't picked at all.
+- Picking one at a time may miss the best set.
+- **A gain of 0 means "can't tell", and isn't advice to buy.** A pick with a low cutoff, from a huge campaign or a small sketch, can leave another campaign with no sample to add. That one is still listed, as "about 0 (0 to 1000, unreliable)", whether all of its visitors are new or none are. It counts like any other pick, so it can lower the cutoff, and then the reach is rougher and may even fall.
 - The hash is fixed and can be undone. So a sketch doesn't hide who its sampled visitors are, and someone who chooses visitor numbers could skew it or slow it down.
 
 ## Ceilings
@@ -114,7 +115,8 @@ Proved, of the code that callers run, with its table, queue and vector merges:
 | A sketch's or a combination's estimate is inside its range, up to a trillion samples and a trillion visitors before any cut. | src/estimates.stet, src/snapshots.stet |
 | A snapshot or a combination has the ceiling that's given above, and it's never below the true count. | src/sketches.stet, src/snapshots.stet, proved.stet |
 | None of its figures is above that ceiling, and an estimate that was already within it isn't changed. No part of an exact audience is said to be larger than all of it. | src/snapshots.stet, proved.stet |
-| Each pick on a shortlist had the largest estimated gain, and was the earliest of any that tied. None is there twice. Its `gain` and `reach` come from the right samples and cutoff, and the list only stops early when no campaign has a sample to add. | audience.stet, in the terms of src/shortlists.stet |
+| Each pick on a shortlist had the largest gain, as it's reported, among the campaigns not yet picked. It wasn't certain to add nobody, and was the earliest such of any that tied. None is there twice. Its `gain` and `reach` come from the right samples, cutoff and ceiling. | audience.stet, in the terms of src/shortlists.stet |
+| If a shortlist is shorter than was asked for, no campaign that it left out has a single new visitor. | proved.stet |
 | Making a sketch, adding, estimating, taking a snapshot, combining and shortlisting all finish, and don't panic. | On each of those calls |
 
 Where the proofs stop:

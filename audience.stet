@@ -20,7 +20,8 @@ pub type Quality = estimates.Quality
 pub type Pick = shortlists.Pick
 
 // Picks up to `count` campaigns, each time the one that's estimated to add the most new visitors.
-// A tie goes to the earlier campaign. It stops early if none is estimated to add anyone.
+// A tie goes to the earlier campaign. It only passes over one while that's certain to add nobody,
+// so a pick may have a gain of 0, which means that its samples can't tell.
 pub fn shortlist(campaigns: [Snapshot], count: Size) -> List<Pick> {
   claim never panics
   claim terminates
@@ -28,7 +29,7 @@ pub fn shortlist(campaigns: [Snapshot], count: Size) -> List<Pick> {
   claim every n, pick in result { shortlists.is_best(campaigns, result[..n], pick.campaign) }
   claim every n, pick in result { shortlists.has_right_figures(campaigns, result[..n], pick) }
   claim if result.size < count {
-    every campaign in campaigns { shortlists.new_samples(campaigns, result, campaign) == 0 }
+    every at in 0..campaigns.size { not shortlists.can_be_picked(campaigns, result, at) }
   }
 
   // Nobody is told to buy a campaign twice, or one that wasn't offered.
@@ -37,13 +38,5 @@ pub fn shortlist(campaigns: [Snapshot], count: Size) -> List<Pick> {
       and every earlier in result[..n] { earlier.campaign != pick.campaign }
   }
 
-  picks = shortlists.choose(campaigns, count)
-  prove every n, pick in picks {
-    pick.campaign < campaigns.size
-      and every earlier in picks[..n] { earlier.campaign != pick.campaign }
-  } by {
-    shortlists.best_is_new(campaigns, picks[..n], pick.campaign)
-  }
-
-  picks
+  shortlists.choose(campaigns, count)
 }

@@ -4,6 +4,7 @@ import ./src/ceilings { allows }
 import ./src/hash_lists { same_members }
 import ./src/samples { hashes_of, sample_of, true_count }
 import ./src/sampling { hash_of, keep_all }
+import ./src/shortlists { cutoff_of, gain_ceiling, hashes_in }
 
 // A sketch's answers depend on who visited, and not on their order, their repeats or how they were
 // added.
@@ -111,6 +112,10 @@ pub spec fn stands_for(snapshot: Snapshot, people: [u64]) -> Bool {
   is_sample(snapshot, people) and allows(snapshot.ceiling, true_count(people))
 }
 
+pub spec fn all_stand_for(snapshots: [Snapshot], people: [List<u64>]) -> Bool {
+  people.size == snapshots.size and every at, each in snapshots { stands_for(each, people[at]) }
+}
+
 pub proof fn snapshot_has_a_true_ceiling(sketch: Sketch) {
   claim if sketch.snapshot() returns snapshot { stands_for(snapshot, sketch.visits) }
 
@@ -137,8 +142,7 @@ pub proof fn combinations_have_true_ceilings(a: Snapshot, in_a: [u64], b: Snapsh
 }
 
 pub proof fn union_of_has_a_true_ceiling(snapshots: [Snapshot], people: [List<u64>]) {
-  require people.size == snapshots.size
-  require every at, snapshot in snapshots { stands_for(snapshot, people[at]) }
+  require all_stand_for(snapshots, people)
   claim stands_for(Snapshot.union_of(snapshots), people.flat_map(each => each))
 
   union_of_samples_the_truth(snapshots, people)
@@ -151,15 +155,44 @@ pub spec fn reached_by(picks: [Pick], people: [List<u64>]) -> [u64] {
   picks.flat_map(pick => people.get(pick.campaign) else [])
 }
 
+pub proof fn gain_has_a_true_ceiling(
+  campaigns: [Snapshot],
+  people: [List<u64>],
+  picks: [Pick],
+  at: Int,
+) {
+  require all_stand_for(campaigns, people), 0 <= at < campaigns.size
+
+  spec added = people[at].filter(person => not reached_by(picks, people).has(person))
+  claim allows(gain_ceiling(campaigns, picks, campaigns[at]), true_count(added))
+
+  samples.count_of_part_is_no_larger(added, people[at])
+  if cutoff_of(campaigns, picks) == keep_all and campaigns[at].cutoff == keep_all {
+    picks_sample_the_truth(campaigns, people, picks)
+    hashing_keeps_overlap(people[at], reached_by(picks, people))
+    hashes = campaigns[at].hashes.filter(hash => not hashes_in(campaigns, picks).has(hash))
+    hash_lists.list_has_sets_size(hashes, sample_of(added, keep_all))
+    samples.is_exact_while_all_fit(added, 0)
+    prove hashes.size == shortlists.new_samples(campaigns, picks, campaigns[at])
+  }
+}
+
 // If a shortlist stops early, no campaign that it left out has a single new visitor.
 pub proof fn stopping_early_misses_nobody(campaigns: [Snapshot], people: [List<u64>], count: Size) {
-  require people.size == campaigns.size
-  require every at, campaign in campaigns { stands_for(campaign, people[at]) }
+  require all_stand_for(campaigns, people)
 
   spec picks = shortlist(campaigns, count)
   claim if picks.size < count {
     every visitors in people {
       every visitor in visitors { reached_by(picks, people).has(visitor) }
+    }
+  }
+
+  if picks.size < count {
+    prove every at in 0..people.size {
+      every visitor in people[at] { reached_by(picks, people).has(visitor) }
+    } by {
+      passed_over_adds_nobody(campaigns, people, picks, at)
     }
   }
 }
@@ -170,6 +203,41 @@ pub fn is_said_to_miss(seen: Sketch, missed: Sketch, visitor: u64) -> Bool {
 
   proof hash_stands_for_visitor(seen.visits, visitor)
   seen.snapshot().difference(missed.snapshot()).hashes.has(hash_of(visitor))
+}
+
+proof fn passed_over_adds_nobody(
+  campaigns: [Snapshot],
+  people: [List<u64>],
+  picks: [Pick],
+  at: Int,
+) {
+  require all_stand_for(campaigns, people), 0 <= at < campaigns.size
+  require not shortlists.can_be_picked(campaigns, picks, at)
+  claim every person in people[at] { reached_by(picks, people).has(person) }
+
+  if not shortlists.is_picked(picks, at) {
+    gain_has_a_true_ceiling(campaigns, people, picks, at)
+    added = people[at].filter(person => not reached_by(picks, people).has(person))
+    samples.only_nobody_counts_zero(added)
+  }
+}
+
+proof fn picks_sample_the_truth(campaigns: [Snapshot], people: [List<u64>], picks: [Pick]) {
+  require all_stand_for(campaigns, people)
+  claim every hash: u64 {
+    if hash < cutoff_of(campaigns, picks) {
+      hashes_in(campaigns, picks).has(hash) == hashes_of(reached_by(picks, people)).has(hash)
+    }
+  }
+
+  if picks.last() is some(last) {
+    earlier = picks[..picks.size - 1]
+    picks_sample_the_truth(campaigns, people, earlier)
+    (before, added) = (reached_by(earlier, people), people.get(last.campaign) else [])
+    prove reached_by(picks, people) == before + added
+    prove hashes_of(reached_by(picks, people)) == hashes_of(before) + hashes_of(added)
+    if last.campaign < campaigns.size { prove is_sample(campaigns[last.campaign], added) }
+  }
 }
 
 proof fn exact_ceiling_is_true(snapshot: Snapshot, people: [u64]) {

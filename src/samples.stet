@@ -33,6 +33,13 @@ pub spec fn cutoff_from(start: Int, visits: [u64], capacity: Int) -> Int {
 // How many different visitors there are.
 pub spec fn true_count(visits: [u64]) -> Int { SpecSet.of(visits).size() }
 
+pub proof fn only_nobody_counts_zero(visits: [u64]) {
+  require true_count(visits) <= 0
+  claim visits.is_empty()
+
+  if visits.size > 0 { prove SpecSet.of(visits).has(visits[0]) }
+}
+
 pub proof fn count_of_part_is_no_larger(part: [u64], whole: [u64]) {
   require every visitor in part { whole.has(visitor) }
   claim true_count(part) <= true_count(whole)

@@ -16,7 +16,7 @@ pub data Pick {
 }
 
 // The lowest cutoff among the picks.
-spec fn cutoff_of(campaigns: [Snapshot], picks: [Pick]) -> Cutoff {
+pub spec fn cutoff_of(campaigns: [Snapshot], picks: [Pick]) -> Cutoff {
   last = picks.last() else return keep_all
   earlier = cutoff_of(campaigns, picks[..picks.size - 1])
   if campaigns.get(last.campaign) is some(campaign) {
@@ -27,7 +27,7 @@ spec fn cutoff_of(campaigns: [Snapshot], picks: [Pick]) -> Cutoff {
 }
 
 // All of the picks' hashes.
-spec fn hashes_in(campaigns: [Snapshot], picks: [Pick]) -> SpecSet<u64> {
+pub spec fn hashes_in(campaigns: [Snapshot], picks: [Pick]) -> SpecSet<u64> {
   last = picks.last() else return SpecSet<u64>()
   earlier = hashes_in(campaigns, picks[..picks.size - 1])
   if campaigns.get(last.campaign) is some(campaign) {
@@ -62,16 +62,27 @@ spec fn gain_after(campaigns: [Snapshot], picks: [Pick], campaign: Snapshot) -> 
   estimates.cut(visitors, gain_ceiling(campaigns, picks, campaign))
 }
 
-// This campaign adds someone to the earlier picks. No other adds more, and none before it as many.
+pub spec fn is_picked(picks: [Pick], at: Int) -> Bool {
+  any pick in picks { pick.campaign == at }
+}
+
+// This campaign hasn't been picked, and isn't certain to add nobody.
+pub spec fn can_be_picked(campaigns: [Snapshot], picks: [Pick], at: Int) -> Bool {
+  campaign = campaigns.get(at) else return false
+  not is_picked(picks, at) and gain_ceiling(campaigns, picks, campaign) != 0
+}
+
+// This campaign can be picked. No other that's left adds more, and none that can be picked and
+// comes before it adds as many.
 pub spec fn is_best(campaigns: [Snapshot], earlier: [Pick], best: Int) -> Bool {
   opaque
   campaign = campaigns.get(best) else return false
   gain = gain_after(campaigns, earlier, campaign)
-  new_samples(campaigns, earlier, campaign) > 0 and every at, other in campaigns {
-    if at < best {
+  can_be_picked(campaigns, earlier, best) and every at, other in campaigns {
+    if at < best and can_be_picked(campaigns, earlier, at) {
       gain_after(campaigns, earlier, other) < gain
     } else {
-      gain_after(campaigns, earlier, other) <= gain
+      is_picked(earlier, at) or gain_after(campaigns, earlier, other) <= gain
     }
   }
 }
@@ -118,6 +129,15 @@ fn Measure.estimate(self, luck: Luck = Luck {}) -> Estimate {
   estimates.from_samples(@samples, @cutoff, luck).cut_to(@ceiling)
 }
 
+// The score of a campaign that's certain to add nobody. It's below any gain, so it loses even a tie
+// at 0. The campaign stays in the queue, since it's no longer certain once the cutoff falls.
+const passed_over = -1.0
+
+// What a campaign with this gain is ranked by.
+fn Measure.score(self) -> F64 {
+  if @ceiling == 0 { passed_over } else { @estimate().visitors }
+}
+
 // The union of the picks so far. It's a table and not a Snapshot, so that the time to measure a
 // campaign against it doesn't grow with each pick.
 type Reached { hashes: HashTable, cutoff: Cutoff, total_ceiling: Ceiling? }
@@ -134,14 +154,15 @@ spec fn Reached.new_samples_in(self, campaign: Snapshot) -> Size {
   campaign.hashes.count(hash => hash < @cutoff and not @hashes.held().has(hash))
 }
 
-spec fn Reached.visitors_from(self, campaign: Snapshot) -> F64 {
+spec fn Reached.score_of(self, campaign: Snapshot) -> F64 {
   gain = Measure.new(@new_samples_in(campaign), min(@cutoff, campaign.cutoff), campaign.ceiling)
+  if gain.ceiling == 0 { return passed_over }
   estimates.cut(estimates.visitors_for(gain.samples, gain.cutoff), gain.ceiling)
 }
 
 // What the campaign would add if none of its visitors had been reached.
 fn Reached.most_gain_from(self, campaign: Snapshot) -> Measure {
-  claim @visitors_from(campaign) <= result.estimate().visitors
+  claim @score_of(campaign) <= result.score()
 
   cutoff = min(@cutoff, campaign.cutoff)
   hashes = campaign.below(cutoff)
@@ -151,7 +172,7 @@ fn Reached.most_gain_from(self, campaign: Snapshot) -> Measure {
 
 simd fn Reached.gain_from(self, campaign: Snapshot) -> Measure {
   claim result.samples == @new_samples_in(campaign)
-    and identical(result.estimate().visitors, @visitors_from(campaign))
+    and identical(result.score(), @score_of(campaign))
   claim result == Measure.new(result.samples, min(@cutoff, campaign.cutoff), campaign.ceiling)
 
   cutoff = min(@cutoff, campaign.cutoff)
@@ -182,20 +203,22 @@ fn Reached.add(edit self, campaign: Snapshot) {
   if @hashes.add_while_room(hashes) < hashes.size { panic("room was reserved") }
 }
 
-// A campaign that hasn't been picked, and a gain that its own can't be above.
-type Candidate { campaign: Size, gain: F64 }
+// A campaign that hasn't been picked, and a score that its own can't be above.
+type Candidate { campaign: Size, score: F64 }
 
 fn is_ahead(a: Candidate, b: Candidate) -> Bool {
-  a.gain > b.gain or (a.gain == b.gain and a.campaign < b.campaign)
+  a.score > b.score or (a.score == b.score and a.campaign < b.campaign)
 }
 
 fn ranked(campaigns: [Snapshot], positions: [Size], reached: Reached) -> Heap<Candidate> {
   proved require every at in positions { at < campaigns.size }
   claim is_ranked(result.items(), campaigns, reached)
-  claim every at in positions { is_queued(result.items(), at) }
+  claim every at: Int {
+    times_queued(result.items(), at) == positions.count(each => each == at)
+  }
 
   candidates = positions.map(at => {
-    Candidate { campaign: at, gain: reached.most_gain_from(campaigns[at]).estimate().visitors }
+    Candidate { campaign: at, score: reached.most_gain_from(campaigns[at]).score() }
   })
 
   Heap.of(candidates, is_ahead)
@@ -206,9 +229,9 @@ pub fn choose(campaigns: [Snapshot], count: Size) -> List<Pick> {
   claim every n, pick in result { is_best(campaigns, result[..n], pick.campaign) }
   claim every n, pick in result { has_right_figures(campaigns, result[..n], pick) }
 
-  // It only stops early if no campaign has a sample to add.
+  // It only stops early if each campaign that's left is certain to add nobody.
   claim if result.size < count {
-    every campaign in campaigns { new_samples(campaigns, result, campaign) == 0 }
+    every at in 0..campaigns.size { not can_be_picked(campaigns, result, at) }
   }
 
   var reached = Reached { hashes: HashTable.new(0), cutoff: keep_all, total_ceiling: 0 }
@@ -227,15 +250,15 @@ pub fn choose(campaigns: [Snapshot], count: Size) -> List<Pick> {
     proof bounds_can_be_ranked(waiting, campaigns, reached)
     best = queue.pop(is_ahead) else break
     prove best.is_bound(campaigns, reached)
-    if best.gain == 0.0 { break }
+    if best.score == passed_over { break }
     spec others = queue.items()
     proof pop_keeps_others(waiting, others, best)
 
     // While the cutoff stays put, a gain can only shrink. So if the leader's is as large as it was
     // ranked, it's the largest, and the others don't have to be measured.
     gain = reached.gain_from(campaigns[best.campaign])
-    measured = Candidate { ..best, gain: gain.estimate().visitors }
-    if measured.gain < best.gain {
+    measured = Candidate { ..best, score: gain.score() }
+    if measured.score < best.score {
       proof bounds_can_be_ranked(others + [measured], campaigns, reached)
       queue.push(measured, is_ahead)
       proof pop_keeps_others(queue.items(), others, measured)

@@ -28,6 +28,7 @@ table Market    | rivals: Size | pool: Int | leader: Int | capacity: Capacity {
   overlapping   | 30           | 1500      | 0           | 64
   tiny_sketches | 30           | 1500      | 0           | 8
   overshadowed  | 30           | 1_000_000 | 10_000      | 16
+  exact_rivals  | 30           | 1_000_000 | 30_000      | 300
 }
 
 test "at every place on a shortlist, the gain and the reach are usually inside their ranges" {

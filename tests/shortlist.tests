@@ -8,9 +8,12 @@ import ./known { Known, Step, made_from, plain_estimate }
 fn plain_shortlist(offered: [Snapshot], count: Int) -> List<Pick> {
   var reached = seen_by(0, 0), picks = List<Pick>()
   for _ in 0..count {
-    gains = offered.map(campaign => campaign.difference(reached).estimate())
-    best = gains.find_where(gain => gains.all(other => gain.visitors >= other.visitors)) else break
-    if gains[best].samples == 0 { break }
+    added = offered.map(campaign => campaign.difference(reached))
+    gains = added.map(each => each.estimate().visitors)
+    left = List
+      .filled_by(offered.size, at => at)
+      .filter(at => added[at].ceiling != 0 and picks.all(pick => pick.campaign != at))
+    best = left.first_where(at => left.all(other => gains[at] >= gains[other])) else break
     any_one = F64(offered.size).ln()
     gain = allowing_for(offered[best].difference(reached), Luck { good: any_one, bad: any_one })
     reached = Snapshot.union_of(picks.map(pick => offered[pick.campaign]) + [offered[best]])
@@ -99,6 +102,33 @@ test "a campaign that has no sample left is listed, with an unreliable gain of 0
   picks = shortlist([seen_by(0, 5_000_000), seen_by(5_000_000, 5_001_000)], 2)
   expect picks.map(pick => pick.campaign) == [0, 1]
   expect "{picks[1].gain}" == "about 0 (0 to 1000, unreliable)"
+}
+
+test "an empty campaign is passed over, though it ties at 0 and comes first" {
+  picks = shortlist([wide(), seen_by(0, 0), seen_by(20_100, 20_200)], 3)
+  expect picks.map(pick => pick.campaign) == [0, 2]
+  expect "{picks[1].gain}" == "about 0 (0 to 100, unreliable)"
+  for pick in picks {
+    expect "{pick.reach}" == "about 20182 (14637 to 25936, unreliable)"
+  }
+}
+
+test "a tie at 0 goes to the earliest campaign that hasn't been picked" {
+  picks = shortlist([seen_by(20_100, 20_200), wide(), wide()], 5)
+  expect picks.map(pick => pick.campaign) == [1, 0, 2]
+  expect "{picks[2].gain}" == "about 0 (0 to 2414, unreliable)"
+}
+
+test "a campaign that's certain to add nobody is passed over" {
+  picks = shortlist([seen_by(0, 1000), seen_by(0, 500), seen_by(0, 0)], 3)
+  expect described(picks) == ["0 adds exactly 1000, for exactly 1000"]
+}
+
+test "a pick with a gain of 0 lowers the cutoff, and then a covered campaign isn't certain" {
+  picks = shortlist([seen_by(0, 1000), seen_by(0, 500), seen_by(0, 0), seen_by(0, 900, 64)], 4)
+  expect picks.map(pick => pick.campaign) == [0, 3, 1]
+  expect picks.map(pick => pick.gain.visitors) == [1000.0, 0.0, 0.0]
+  expect picks.map(pick => pick.reach.quality) == [:exact, :unreliable, :unreliable]
 }
 
 test "a shortlist that stops early has reached everyone" (all: [Campaign], steps: [Step]) {

@@ -2,23 +2,20 @@
 part of shortlists
 
 spec fn Candidate.is_bound(self, campaigns: [Snapshot], reached: Reached) -> Bool {
-  @campaign < campaigns.size and reached.visitors_from(campaigns[@campaign]) <= @gain
+  @campaign < campaigns.size and reached.score_of(campaigns[@campaign]) <= @score
 }
 
 spec fn is_ranked(queue: [Candidate], campaigns: [Snapshot], reached: Reached) -> Bool {
   is_heap(queue, is_ahead) and every candidate in queue { candidate.is_bound(campaigns, reached) }
 }
 
-spec fn is_queued(queue: [Candidate], at: Int) -> Bool {
-  any candidate in queue { candidate.campaign == at }
+spec fn times_queued(queue: [Candidate], at: Int) -> Int {
+  queue.count(candidate => candidate.campaign == at)
 }
 
-spec fn is_picked(picks: [Pick], at: Int) -> Bool {
-  any pick in picks { pick.campaign == at }
-}
-
+// The queue has each campaign that hasn't been picked just once, and no others.
 spec fn has_the_rest(queue: [Candidate], campaigns: [Snapshot], picks: [Pick]) -> Bool {
-  every at in 0..campaigns.size { is_queued(queue, at) or is_picked(picks, at) }
+  every at in 0..campaigns.size { times_queued(queue, at) == Int(not is_picked(picks, at)) }
 }
 
 // No bound is NaN.
@@ -30,12 +27,12 @@ proof fn bounds_can_be_ranked(queue: [Candidate], campaigns: [Snapshot], reached
 proof fn pop_keeps_others(all: [Candidate], others: [Candidate], one: Candidate) {
   require is_permutation(others + [one], all) or is_permutation(all, others + [one])
   claim every at: Int {
-    is_queued(all, at) == (at == one.campaign or is_queued(others, at))
+    times_queued(all, at) == times_queued(others, at) + Int(at == one.campaign)
   }
 }
 
 spec fn Candidate.is_stale(self, campaigns: [Snapshot], reached: Reached) -> Bool {
-  @campaign < campaigns.size and reached.visitors_from(campaigns[@campaign]) < @gain
+  @campaign < campaigns.size and reached.score_of(campaigns[@campaign]) < @score
 }
 
 proof fn one_less_is_stale(
@@ -53,37 +50,21 @@ proof fn one_less_is_stale(
     < before.count(each => each.is_stale(campaigns, reached))
 }
 
-proof fn picked_adds_nothing(campaigns: [Snapshot], picks: [Pick], at: Int) {
-  require 0 <= at < campaigns.size
-  claim if is_picked(picks, at) { new_samples(campaigns, picks, campaigns[at]) == 0 }
-
-  picked_is_reached(campaigns, picks, at)
-}
-
-proof fn picked_is_reached(campaigns: [Snapshot], picks: [Pick], at: Int) {
-  require 0 <= at < campaigns.size
-  claim if is_picked(picks, at) {
-    every hash in campaigns[at].hashes { hashes_in(campaigns, picks).has(hash) }
-  }
-
-  if picks.size > 0 { picked_is_reached(campaigns, picks[..picks.size - 1], at) }
-}
-
 // The table gives the gains that the picks do.
 proof fn measures_gain(campaigns: [Snapshot], picks: [Pick], reached: Reached, at: Int) {
   require reached.is_union_of(campaigns, picks), 0 <= at < campaigns.size
 
-  spec (samples, gain) =
-    (new_samples(campaigns, picks, campaigns[at]), gain_after(campaigns, picks, campaigns[at]))
-  claim samples == reached.new_samples_in(campaigns[at])
-    and identical(gain, reached.visitors_from(campaigns[at]))
-  claim gain >= 0.0 and (gain == 0.0) == (samples == 0)
-  claim if is_picked(picks, at) { samples == 0 }
+  spec campaign = campaigns[at]
+  spec samples = new_samples(campaigns, picks, campaign)
+  spec gain = gain_after(campaigns, picks, campaign)
+  claim samples == reached.new_samples_in(campaign) and gain >= 0.0
+  claim if gain_ceiling(campaigns, picks, campaign) == 0 {
+    gain == 0.0 and reached.score_of(campaign) == passed_over
+  } else {
+    identical(gain, reached.score_of(campaign))
+  }
 
-  estimates.grows_with_samples(samples, samples, min(reached.cutoff, campaigns[at].cutoff))
-  prove samples <= campaigns[at].hashes.size
-  prove ceilings.allows(gain_ceiling(campaigns, picks, campaigns[at]), samples)
-  picked_adds_nothing(campaigns, picks, at)
+  estimates.grows_with_samples(samples, samples, min(reached.cutoff, campaign.cutoff))
 }
 
 proof fn stops_when_none_adds(
@@ -96,13 +77,13 @@ proof fn stops_when_none_adds(
     is_ranked(queue, campaigns, reached),
     has_the_rest(queue, campaigns, picks)
 
-  spec is_spent = every candidate in queue { not (candidate.gain > 0.0) }
+  spec is_spent = every candidate in queue { not (candidate.score > passed_over) }
   claim if is_spent {
-    every campaign in campaigns { new_samples(campaigns, picks, campaign) == 0 }
+    every at in 0..campaigns.size { not can_be_picked(campaigns, picks, at) }
   }
 
   if is_spent {
-    prove every at in 0..campaigns.size { new_samples(campaigns, picks, campaigns[at]) == 0 } by {
+    prove every at in 0..campaigns.size { not can_be_picked(campaigns, picks, at) } by {
       measures_gain(campaigns, picks, reached, at)
     }
   }
@@ -118,16 +99,21 @@ proof fn leader_is_best(
   require reached.is_union_of(campaigns, picks),
     is_ranked(queue, campaigns, reached),
     has_the_rest(queue, campaigns, picks)
-  require best.is_bound(campaigns, reached), is_minimum(best, queue, is_ahead), best.gain != 0.0
-  require not (reached.visitors_from(campaigns[best.campaign]) < best.gain)
+  require best.is_bound(campaigns, reached), is_minimum(best, queue, is_ahead)
+  require times_queued(queue, best.campaign) > 0, best.score != passed_over
+  require not (reached.score_of(campaigns[best.campaign]) < best.score)
   claim is_best(campaigns, picks, best.campaign)
 
   measures_gain(campaigns, picks, reached, best.campaign)
   gain = gain_after(campaigns, picks, campaigns[best.campaign])
-  prove gain == best.gain and gain > 0.0
+  prove gain == best.score and can_be_picked(campaigns, picks, best.campaign)
   prove every at in 0..campaigns.size {
     other = gain_after(campaigns, picks, campaigns[at])
-    if at < best.campaign { other < gain } else { other <= gain }
+    if at < best.campaign and can_be_picked(campaigns, picks, at) {
+      other < gain
+    } else {
+      is_picked(picks, at) or other <= gain
+    }
   } by {
     measures_gain(campaigns, picks, reached, at)
   }
@@ -184,21 +170,11 @@ proof fn gains_only_shrink(
   require every candidate in queue { candidate.is_bound(campaigns, before) }
   claim every candidate in queue { candidate.is_bound(campaigns, after) }
 
-  prove every campaign in campaigns {
-    after.visitors_from(campaign) <= before.visitors_from(campaign)
-  } by {
+  prove every campaign in campaigns { after.score_of(campaign) <= before.score_of(campaign) } by {
     estimates.grows_with_samples(
       after.new_samples_in(campaign),
       before.new_samples_in(campaign),
       min(after.cutoff, campaign.cutoff),
     )
   }
-}
-
-// A campaign that was picked has nothing more to add, so it can't be the best again.
-pub proof fn best_is_new(campaigns: [Snapshot], earlier: [Pick], best: Int) {
-  require is_best(campaigns, earlier, best)
-  claim best < campaigns.size and every pick in earlier { pick.campaign != best }
-
-  picked_adds_nothing(campaigns, earlier, best)
 }
