@@ -116,6 +116,7 @@ Proved, of the code that callers run, with its table, queue and vector merges:
 | A snapshot or a combination has the ceiling that's given above, and it's never below the true count. | src/sketches.stet, src/snapshots.stet, proved.stet |
 | None of its figures is above that ceiling, and an estimate that was already within it isn't changed. No part of an exact audience is said to be larger than all of it. | src/snapshots.stet, proved.stet |
 | Each pick on a shortlist had the largest gain, as it's reported, among the campaigns not yet picked. It wasn't certain to add nobody, and was the earliest such of any that tied. None is there twice. Its `gain` and `reach` come from the right samples, cutoff and ceiling. | audience.stet, in the terms of src/shortlists.stet |
+| No figure of a gain or a reach is above its ceiling, and neither ceiling is below the true count. A gain of 0 is marked unreliable. | audience.stet, proved.stet |
 | If a shortlist is shorter than was asked for, no campaign that it left out has a single new visitor. | proved.stet |
 | Making a sketch, adding, estimating, taking a snapshot, combining and shortlisting all finish, and don't panic. | On each of those calls |
 

@@ -38,5 +38,20 @@ pub fn shortlist(campaigns: [Snapshot], count: Size) -> List<Pick> {
       and every earlier in result[..n] { earlier.campaign != pick.campaign }
   }
 
+  // No figure is above its ceiling.
+  claim every n, pick in result {
+    pick.gain.is_within(shortlists.gain_ceiling(campaigns, result[..n], campaigns[pick.campaign]))
+      and pick.reach.is_within(shortlists.reach_ceiling(campaigns, result[..n] + [pick]))
+  } by {
+    shortlists.figures_are_within_ceilings(campaigns, result[..n], pick)
+  }
+
+  // A gain of 0 is never passed off as a finding.
+  claim every n, pick in result {
+    if pick.gain.visitors == 0.0 { pick.gain.quality is :unreliable }
+  } by {
+    shortlists.gain_of_zero_is_unreliable(campaigns, result[..n], pick)
+  }
+
   shortlists.choose(campaigns, count)
 }

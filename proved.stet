@@ -4,7 +4,7 @@ import ./src/ceilings { allows }
 import ./src/hash_lists { same_members }
 import ./src/samples { hashes_of, sample_of, true_count }
 import ./src/sampling { hash_of, keep_all }
-import ./src/shortlists { cutoff_of, gain_ceiling, hashes_in }
+import ./src/shortlists { cutoff_of, gain_ceiling, hashes_in, reach_ceiling, sampled_in }
 
 // A sketch's answers depend on who visited, and not on their order, their repeats or how they were
 // added.
@@ -152,7 +152,7 @@ pub proof fn union_of_has_a_true_ceiling(snapshots: [Snapshot], people: [List<u6
 
 // Everyone who saw a campaign that was picked.
 pub spec fn reached_by(picks: [Pick], people: [List<u64>]) -> [u64] {
-  picks.flat_map(pick => people.get(pick.campaign) else [])
+  picks.map(pick => people.get(pick.campaign) else []).flat_map(each => each)
 }
 
 pub proof fn gain_has_a_true_ceiling(
@@ -174,6 +174,22 @@ pub proof fn gain_has_a_true_ceiling(
     hash_lists.list_has_sets_size(hashes, sample_of(added, keep_all))
     samples.is_exact_while_all_fit(added, 0)
     prove hashes.size == shortlists.new_samples(campaigns, picks, campaigns[at])
+  }
+}
+
+pub proof fn reach_has_a_true_ceiling(campaigns: [Snapshot], people: [List<u64>], picks: [Pick]) {
+  require all_stand_for(campaigns, people)
+
+  spec reached = reached_by(picks, people)
+  claim allows(reach_ceiling(campaigns, picks), true_count(reached))
+
+  if cutoff_of(campaigns, picks) == keep_all {
+    picks_sample_the_truth(campaigns, people, picks)
+    hash_lists.same_sets_have_one_size(sampled_in(campaigns, picks), sample_of(reached, keep_all))
+    samples.is_exact_while_all_fit(reached, 0)
+  } else {
+    picked = picks.map(pick => people.get(pick.campaign) else [])
+    total_is_true(picks.map(pick => campaigns.get(pick.campaign)?.ceiling), picked)
   }
 }
 

@@ -37,6 +37,11 @@ pub spec fn hashes_in(campaigns: [Snapshot], picks: [Pick]) -> SpecSet<u64> {
   }
 }
 
+// Those that are below the lowest of their cutoffs.
+pub spec fn sampled_in(campaigns: [Snapshot], picks: [Pick]) -> SpecSet<u64> {
+  hashes_in(campaigns, picks).filter(hash => hash < cutoff_of(campaigns, picks))
+}
+
 // How many of a campaign's hashes are in none of the picks, below the lowest of all their cutoffs.
 pub spec fn new_samples(campaigns: [Snapshot], picks: [Pick], campaign: Snapshot) -> Size {
   campaign.hashes.count(
@@ -53,6 +58,16 @@ pub spec fn gain_ceiling(campaigns: [Snapshot], picks: [Pick], campaign: Snapsho
 // The sum of the picks' ceilings.
 pub spec fn total_ceiling(campaigns: [Snapshot], picks: [Pick]) -> Ceiling? {
   ceilings.total(picks.map(pick => campaigns.get(pick.campaign)?.ceiling))
+}
+
+// The ceiling of the union of all the picks.
+pub spec fn reach_ceiling(campaigns: [Snapshot], picks: [Pick]) -> Ceiling? {
+  is_exact = cutoff_of(campaigns, picks) == keep_all
+  if is_exact {
+    Ceiling.of(sampled_in(campaigns, picks).size())
+  } else {
+    total_ceiling(campaigns, picks)
+  }
 }
 
 spec fn gain_after(campaigns: [Snapshot], picks: [Pick], campaign: Snapshot) -> F64 {
@@ -95,17 +110,11 @@ pub spec fn has_right_figures(campaigns: [Snapshot], earlier: [Pick], pick: Pick
   luck = luck_of_pick(earlier.size, campaigns.size)
   gain = estimates.from_samples(pick.gain.samples, cutoff, luck.gain)
   reach = estimates.from_samples(pick.reach.samples, cutoff, luck.reach)
-  reach_ceiling: Ceiling? = if cutoff == keep_all {
-    pick.reach.samples
-  } else {
-    total_ceiling(campaigns, earlier + [pick])
-  }
-
   pick.gain.samples == new_samples(campaigns, earlier, campaign)
-    and pick.reach.samples
-      == hashes_in(campaigns, earlier + [pick]).filter(hash => hash < cutoff).size()
+    and pick.reach.samples == sampled_in(campaigns, earlier + [pick]).size()
     and identical(pick.gain, gain.cut_to(gain_ceiling(campaigns, earlier, campaign)))
-    and identical(pick.reach, reach.cut_to(reach_ceiling))
+    and identical(pick.gain.visitors, gain_after(campaigns, earlier, campaign))
+    and identical(pick.reach, reach.cut_to(reach_ceiling(campaigns, earlier + [pick])))
 }
 
 type PickLuck { gain: Luck, reach: Luck }

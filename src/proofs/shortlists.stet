@@ -150,10 +150,7 @@ proof fn adds_pick(
   claim after.is_union_of(campaigns, picks + [pick])
   claim has_right_figures(campaigns, picks, pick)
 
-  hash_lists.same_sets_have_one_size(
-    after.hashes.held(),
-    hashes_in(campaigns, picks + [pick]).filter(hash => hash < after.cutoff),
-  )
+  hash_lists.same_sets_have_one_size(after.hashes.held(), sampled_in(campaigns, picks + [pick]))
 }
 
 proof fn gains_only_shrink(
@@ -177,4 +174,22 @@ proof fn gains_only_shrink(
       min(after.cutoff, campaign.cutoff),
     )
   }
+}
+
+pub proof fn figures_are_within_ceilings(campaigns: [Snapshot], earlier: [Pick], pick: Pick) {
+  require has_right_figures(campaigns, earlier, pick)
+  claim pick.campaign < campaigns.size
+    and pick.gain.is_within(gain_ceiling(campaigns, earlier, campaigns[pick.campaign]))
+  claim pick.reach.is_within(reach_ceiling(campaigns, earlier + [pick]))
+}
+
+pub proof fn gain_of_zero_is_unreliable(campaigns: [Snapshot], earlier: [Pick], pick: Pick) {
+  require is_best(campaigns, earlier, pick.campaign), has_right_figures(campaigns, earlier, pick)
+  claim if pick.gain.visitors == 0.0 { pick.gain.quality is :unreliable }
+
+  samples = pick.gain.samples
+  prove can_be_picked(campaigns, earlier, pick.campaign)
+  prove samples == new_samples(campaigns, earlier, campaigns[pick.campaign])
+  prove ceilings.allows(gain_ceiling(campaigns, earlier, campaigns[pick.campaign]), samples)
+  estimates.grows_with_samples(samples, samples, cutoff_of(campaigns, earlier + [pick]))
 }
