@@ -1,12 +1,7 @@
 # Notes
 
 ## Open questions
-- **How few samples are "too few"?** SPEC.md doesn't say. We chose fewer than 100, where the error range grows past about 20% either way. An exact count is never unreliable, however small.
-- **How sure is an error range?** We chose 95%. For an audience near a size at which the cutoff falls, it's as low as 94%. Ranges would have to be a little wider to make 95% the least.
-- **Should a shortlist's ranges be safe, or narrow?** We chose safe. They allow for the worst case, where all of the campaigns are alike and luck decides, so they're wider than they need be when the winners are clear. The alternative is a plain union's range, which `Snapshot.union_of` on the picks still gives. For the best 5 of 20 equal campaigns, that misses the true reach about five times in six.
-- **Should a shortlist go on with campaigns whose estimated gain is 0?** Ours stops, even if that 0 is unreliable. After a campaign of 20 million, a newsletter with 2,500 new visitors has no sample left about two times in three, and is left out without a mark. The alternative is to list it, with an unreliable gain of 0.
-- **May a union outgrow a sketch's table?** Other theta sketches trim a union by lowering its cutoff again. SPEC.md says "always use the lowest cutoff among them", so ours isn't trimmed, and can hold as many hashes as its inputs together.
-- **Do sketches have to be saved, or to withstand chosen visitor numbers?** SPEC.md asks for neither, so there's no file format, and the hash has no secret key. Just 4,097 chosen numbers make a default sketch report 18 quintillion visitors as reliable, and others make `add` 30 times slower. If visitors can set their own number, as in a cookie, it needs a key.
+- **Do sketches have to be saved?** SPEC.md doesn't ask for it, so there's no file format.
 
 ## Rules that must always hold
 1. My counts are exact until a sketch first has to discard a hash, and no count is called exact after that.

@@ -52,11 +52,12 @@ An `Estimate` has `visitors`, a 95% range from `low` to `high`, the number of `s
 | `:unreliable` | It has fewer. Go by its range, or use larger sketches. |
 
 - A default sketch's range is about 3.3% either way, and four times the capacity halves that. A thin overlap has fewer samples, and a wider range.
-- About one range in 20 misses the true count. In the demo, the video's does, narrowly.
-- Among many campaigns with nearly equal gains, a shortlist picks the one that was overestimated most, so its figures lean high. A pick's ranges allow for that, and so they widen with the number of campaigns offered. Among 1,000, a gain's is about twice as wide as a difference's. In the monthly report below, the `low` of the reach is 7% under its estimate after 3 picks of 1,000, and 13% after 50.
+- About one range in 20 misses the true count. In the demo, the video's does, narrowly. For an audience near a size at which the cutoff falls, a range holds as seldom as 94% of the time.
+- Among many campaigns with nearly equal gains, a shortlist picks the one that was overestimated most, so its figures lean high. A pick's ranges allow for that, and so they widen with the number of campaigns offered. Among 1,000, a gain's is about twice as wide as a difference's. In the monthly report below, the `low` of the reach is 7% under its estimate after 3 picks of 1,000, and 13% after 50. These ranges are safe and not narrow, so they're wider than they need be when the winners are clear.
 - Picking one at a time may miss the best set.
 - **A gain of 0 means "can't tell", and isn't advice to buy.** A pick with a low cutoff, from a huge campaign or a small sketch, can leave another campaign with no sample to add. That one is still listed, as "about 0 (0 to 1000, unreliable)", whether all of its visitors are new or none are. It counts like any other pick, so it can lower the cutoff, and then the reach is rougher and may even fall.
-- The hash is fixed and can be undone. So a sketch doesn't hide who its sampled visitors are, and someone who chooses visitor numbers could skew it or slow it down.
+- A union isn't trimmed. It keeps the lowest cutoff among its inputs, so it can hold as many hashes as they do together.
+- The hash has no key, since the agency assigns the visitor numbers, and it can be undone. So a sketch doesn't hide who its sampled visitors are. Don't let visitors choose their own numbers: just 4,097 chosen ones make a default sketch report 18 quintillion visitors as reliable, and others make `add` 30 times slower.
 
 ## Ceilings
 An audience may have a ceiling: the most visitors that it can have, for certain. Its estimate is worked out from its samples, and then `visitors`, `low` and `high` are each cut down to the ceiling. Its `samples` and `quality` stay as they are. So a newsletter with exactly 1,000 readers overlaps a large video by "about 1000 (930 to 1000)", though its samples suggest 1,062.
