@@ -42,8 +42,6 @@ pub fn shortlist(campaigns: [Snapshot], count: Size) -> List<Pick> {
   claim every n, pick in result {
     pick.gain.is_within(shortlists.gain_ceiling(campaigns, result[..n], campaigns[pick.campaign]))
       and pick.reach.is_within(shortlists.reach_ceiling(campaigns, result[..n] + [pick]))
-  } by {
-    shortlists.figures_are_within_ceilings(campaigns, result[..n], pick)
   }
 
   // A gain of 0 is never passed off as a finding.

@@ -132,9 +132,9 @@ pub proof fn combinations_have_true_ceilings(a: Snapshot, in_a: [u64], b: Snapsh
   claim stands_for(a.difference(b), only_in_a)
 
   combinations_sample_the_truth(a, in_a, b, in_b)
+
+  // An exact result has its own count. Any other gets its ceiling from its inputs.
   exact_ceiling_is_true(a.union(b), in_a + in_b)
-  exact_ceiling_is_true(a.intersection(b), in_both)
-  exact_ceiling_is_true(a.difference(b), only_in_a)
   samples.count_together_is_at_most_sum(in_a, in_b)
   samples.count_of_part_is_no_larger(in_both, in_a)
   samples.count_of_part_is_no_larger(in_both, in_b)
@@ -171,6 +171,10 @@ pub proof fn gain_has_a_true_ceiling(
     picks_sample_the_truth(campaigns, people, picks)
     hashing_keeps_overlap(people[at], reached_by(picks, people))
     hashes = campaigns[at].hashes.filter(hash => not hashes_in(campaigns, picks).has(hash))
+
+    // These keep the search short.
+    prove hash_lists.has_no_repeats(hashes) and is_sample(campaigns[at], people[at])
+    prove every hash: u64 { hashes.has(hash) == hashes_of(added).has(hash) }
     hash_lists.list_has_sets_size(hashes, sample_of(added, keep_all))
     samples.is_exact_while_all_fit(added, 0)
     prove hashes.size == shortlists.new_samples(campaigns, picks, campaigns[at])
@@ -250,7 +254,6 @@ proof fn picks_sample_the_truth(campaigns: [Snapshot], people: [List<u64>], pick
     earlier = picks[..picks.size - 1]
     picks_sample_the_truth(campaigns, people, earlier)
     (before, added) = (reached_by(earlier, people), people.get(last.campaign) else [])
-    prove reached_by(picks, people) == before + added
     prove hashes_of(reached_by(picks, people)) == hashes_of(before) + hashes_of(added)
     if last.campaign < campaigns.size { prove is_sample(campaigns[last.campaign], added) }
   }

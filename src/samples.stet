@@ -36,8 +36,6 @@ pub spec fn true_count(visits: [u64]) -> Int { SpecSet.of(visits).size() }
 pub proof fn only_nobody_counts_zero(visits: [u64]) {
   require true_count(visits) <= 0
   claim visits.is_empty()
-
-  if visits.size > 0 { prove SpecSet.of(visits).has(visits[0]) }
 }
 
 pub proof fn count_of_part_is_no_larger(part: [u64], whole: [u64]) {
@@ -49,8 +47,6 @@ pub proof fn count_of_part_is_no_larger(part: [u64], whole: [u64]) {
 
 pub proof fn count_together_is_at_most_sum(a: [u64], b: [u64]) {
   claim true_count(a + b) <= true_count(a) + true_count(b)
-
-  hash_lists.grows_by_at_most(SpecSet.of(a), SpecSet.of(b).keys(), SpecSet.of(a + b))
 }
 
 // Nothing is discarded until there are more visitors than the capacity.

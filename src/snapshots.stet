@@ -163,7 +163,6 @@ fn total_ceiling(audiences: [Snapshot]) -> Ceiling? {
   var total: Ceiling? = 0
   for _done, audience in audiences {
     invariant total == ceilings.total(audiences[.._done].map(each => each.ceiling))
-    invariant ceilings.allows(total, audiences[.._done].flat_map(each => each.hashes).size)
 
     total = ceilings.sum(total, audience.ceiling)
   }

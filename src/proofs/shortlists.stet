@@ -176,13 +176,6 @@ proof fn gains_only_shrink(
   }
 }
 
-pub proof fn figures_are_within_ceilings(campaigns: [Snapshot], earlier: [Pick], pick: Pick) {
-  require has_right_figures(campaigns, earlier, pick)
-  claim pick.campaign < campaigns.size
-    and pick.gain.is_within(gain_ceiling(campaigns, earlier, campaigns[pick.campaign]))
-  claim pick.reach.is_within(reach_ceiling(campaigns, earlier + [pick]))
-}
-
 pub proof fn gain_of_zero_is_unreliable(campaigns: [Snapshot], earlier: [Pick], pick: Pick) {
   require is_best(campaigns, earlier, pick.campaign), has_right_figures(campaigns, earlier, pick)
   claim if pick.gain.visitors == 0.0 { pick.gain.quality is :unreliable }
