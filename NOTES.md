@@ -1,7 +1,7 @@
 # Notes
 
 ## Open questions
-- **Do sketches have to be saved?** SPEC.md doesn't ask for it, so there's no file format.
+None.
 
 ## Rules that must always hold
 1. My counts are exact until a sketch first has to discard a hash, and no count is called exact after that.
@@ -13,6 +13,11 @@
 7. Each pick had the largest gain, as it's reported, among the campaigns not yet picked, and none is there twice.
 8. No estimate, low or high is above its audience's ceiling, and no ceiling is below the true count.
 9. If a shortlist is shorter than I asked for, no campaign that it left out has a single new visitor.
+10. However visits are split among sketches, if I save each, load them and take them into a new sketch of no larger capacity than any of them, it answers just as if it had seen every visit itself.
+11. What I save loads as an equal snapshot, and any bytes that load are just what saving that snapshot gives. Bytes that load today always will.
+12. Loading never panics, and never takes memory out of proportion to its bytes. A change to any one byte is always refused.
+13. Taking in a snapshot again changes nothing. Nor does the order of snapshots and visits matter.
+14. All of these hold for loaded and trimmed snapshots, and for a sketch that has taken some in, whose visitors count as its own. So do the hashes that were discarded from them.
 
 ## Other rules
 - When a new hash doesn't fit, the cutoff falls by a quarter, as many times as it takes. So a sketch that isn't exact usually holds from three quarters of its capacity to all of it.
@@ -21,3 +26,6 @@
 - A campaign's gain is its difference from the union of the earlier picks, at the lowest cutoff among those. A campaign that isn't picked affects no pick's estimates, but it widens their ranges.
 - A reach is one union of all the picks, and not a chain of unions. So once it isn't exact, its ceiling is the sum of the picks' own, even if the first few were known to overlap.
 - A campaign that exact picks have covered is passed over only while the reach is exact. After that its gain's ceiling is its own count, so it can be picked with a gain of 0.
+- Bytes that end partway through the mark are not a saved audience. The mark alone is damaged. The mark and an unknown version are refused for that version, whatever follows.
+- A sketch takes a snapshot's lower cutoff even if the snapshot has no hashes, or a ceiling of 0.
+- Trimming to fewer than one hash is a mistake in the caller, and panics, as a capacity of 0 does.
