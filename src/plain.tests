@@ -26,9 +26,9 @@ pub fn Visit.hash(self) -> u64 {
 pub data Sample { hashes: List<u64>, cutoff: i128 }
 
 // What a sketch should hold: the hashes below the first cutoff at which they all fit.
-pub fn sample(hashes: [u64], capacity: Int) -> Sample {
+pub fn sample(hashes: [u64], capacity: Int, start: i128 = 1 << 64) -> Sample {
   distinct = Set.of(hashes).keys().sorted()
-  var cutoff: i128 = 1 << 64
+  var cutoff = start
   while distinct.count(hash => hash < cutoff) > capacity { cutoff = cutoff * 3 / 4 }
   Sample { hashes: distinct.filter(hash => hash < cutoff), cutoff }
 }

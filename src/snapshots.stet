@@ -170,6 +170,24 @@ fn total_ceiling(audiences: [Snapshot]) -> Ceiling? {
   total
 }
 
+// A copy with at most `max_hashes`. Its cutoff falls by a quarter as many times as that takes.
+pub fn Snapshot.trimmed(self, max_hashes: Int) -> Snapshot {
+  require max_hashes >= 1
+  claim never panics
+  claim terminates
+  claim result.hashes.size <= max_hashes
+  claim result.cutoff <= @cutoff and result.ceiling == @ceiling
+  claim every hash: u64 {
+    result.hashes.has(hash) == (hash < result.cutoff and @hashes.has(hash))
+  }
+
+  claim if @hashes.size <= max_hashes { result == self } else { result.cutoff < @cutoff }
+
+  var cutoff = @cutoff
+  while @below(cutoff).size > max_hashes { cutoff = sampling.lowered(cutoff) }
+  Snapshot.new(@below(cutoff), cutoff, @ceiling)
+}
+
 // Its hashes that are below this cutoff.
 internal fn Snapshot.below(self, cutoff: Cutoff) -> [u64] {
   claim is_ascending(result)

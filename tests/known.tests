@@ -1,6 +1,7 @@
 // A slow, plain model of ceilings.
 import audience { Estimate, Snapshot }
 import ../src/estimates { Luck }
+import ../src/plain { SmallCapacity }
 import ./campaigns { Campaign }
 
 // A snapshot, the hashes of everyone who is really in it, and the ceiling that it should have.
@@ -34,6 +35,10 @@ pub fn Known.union_of(all: [Known]) -> Known {
   known(Snapshot.union_of(all.map(each => each.snapshot)), everyone, total(all))
 }
 
+pub fn Known.trimmed(self, max_hashes: SmallCapacity) -> Known {
+  known(@snapshot.trimmed(max_hashes), @everyone, @ceiling)
+}
+
 // Works out an estimate from the samples alone, and then cuts each figure.
 pub fn plain_estimate(snapshot: Snapshot, ceiling: Int?, luck: Luck = Luck {}) -> Estimate {
   var estimate = estimates.from_samples(snapshot.hashes.size, snapshot.cutoff, luck)
@@ -45,7 +50,12 @@ pub fn plain_estimate(snapshot: Snapshot, ceiling: Int?, luck: Luck = Luck {}) -
 }
 
 // A generated call. Its numbers choose among the audiences that have been made so far.
-pub type Step = union(u8, u8) | intersection(u8, u8) | difference(u8, u8) | union_of(List<u8>)
+pub type Step =
+  | union(u8, u8)
+  | intersection(u8, u8)
+  | difference(u8, u8)
+  | union_of(List<u8>)
+  | trimmed(u8, SmallCapacity)
 
 // An empty audience, these campaigns, and what each step makes of the ones before it.
 pub fn made_from(campaigns: [Campaign], steps: [Step]) -> List<Known> {
@@ -61,6 +71,7 @@ pub fn made_from(campaigns: [Campaign], steps: [Step]) -> List<Known> {
       :intersection(a, b) => made[a % size].intersection(made[b % size])
       :difference(a, b) => made[a % size].difference(made[b % size])
       :union_of(all) => Known.union_of(all.map(at => made[at % size]))
+      :trimmed(a, max_hashes) => made[a % size].trimmed(max_hashes)
     })
   }
 

@@ -14,7 +14,7 @@ test "unions of a month's overlapping days can be kept in little memory" {
   expect sizes == List.filled(40, 1029)
 }
 
-type Source = sketch | union | intersection | difference | union_of
+type Source = sketch | union | intersection | difference | union_of | trimmed
 
 // Keeps so many results that their spare room would outweigh what one call needs while it works.
 test "any snapshot takes at most 16 bytes for each of its hashes, and 1 KB more" (seed: Int) {
@@ -47,5 +47,6 @@ fn made_by(source: Source, sketch: Sketch, days: [Snapshot]) -> Snapshot {
     :intersection => days[0].intersection(days[1])
     :difference => days[0].difference(days[1])
     :union_of => Snapshot.union_of(days)
+    :trimmed => days[0].trimmed(10)
   }
 }
