@@ -13,6 +13,7 @@ import ./src/snapshots
 pub type Sketch = sketches.Sketch
 pub type Capacity = sketches.Capacity
 pub type Snapshot = snapshots.Snapshot
+pub type LoadError = snapshots.LoadError
 pub type Cutoff = sampling.Cutoff
 pub type Ceiling = ceilings.Ceiling
 pub type Estimate = estimates.Estimate

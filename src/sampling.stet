@@ -30,3 +30,10 @@ pub fn lowered(cutoff: Cutoff) -> Cutoff {
 
   cutoff * 3 / 4
 }
+
+// Whether falling by quarters ever reaches this cutoff.
+pub fn is_reachable(cutoff: Cutoff) -> Bool {
+  var reached: Cutoff = keep_all
+  while reached > cutoff { reached = lowered(reached) }
+  reached == cutoff
+}

@@ -8,6 +8,8 @@ import ./merges
 import ./sampling { Cutoff, keep_all }
 import ./unions
 
+part saving
+
 // A sample of an audience: its hashes that are below the cutoff, in ascending order.
 pub type Snapshot {
   pub readonly hashes: List<u64>,

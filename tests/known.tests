@@ -39,6 +39,8 @@ pub fn Known.trimmed(self, max_hashes: SmallCapacity) -> Known {
   known(@snapshot.trimmed(max_hashes), @everyone, @ceiling)
 }
 
+pub fn Known.reloaded(self) -> Known { known(Snapshot.load(@snapshot.save()), @everyone, @ceiling) }
+
 // Works out an estimate from the samples alone, and then cuts each figure.
 pub fn plain_estimate(snapshot: Snapshot, ceiling: Int?, luck: Luck = Luck {}) -> Estimate {
   var estimate = estimates.from_samples(snapshot.hashes.size, snapshot.cutoff, luck)
@@ -56,6 +58,7 @@ pub type Step =
   | difference(u8, u8)
   | union_of(List<u8>)
   | trimmed(u8, SmallCapacity)
+  | reloaded(u8)
 
 // An empty audience, these campaigns, and what each step makes of the ones before it.
 pub fn made_from(campaigns: [Campaign], steps: [Step]) -> List<Known> {
@@ -72,6 +75,7 @@ pub fn made_from(campaigns: [Campaign], steps: [Step]) -> List<Known> {
       :difference(a, b) => made[a % size].difference(made[b % size])
       :union_of(all) => Known.union_of(all.map(at => made[at % size]))
       :trimmed(a, max_hashes) => made[a % size].trimmed(max_hashes)
+      :reloaded(a) => made[a % size].reloaded()
     })
   }
 

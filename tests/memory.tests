@@ -14,7 +14,7 @@ test "unions of a month's overlapping days can be kept in little memory" {
   expect sizes == List.filled(40, 1029)
 }
 
-type Source = sketch | union | intersection | difference | union_of | trimmed
+type Source = sketch | union | intersection | difference | union_of | trimmed | loaded
 
 // Keeps so many results that their spare room would outweigh what one call needs while it works.
 test "any snapshot takes at most 16 bytes for each of its hashes, and 1 KB more" (seed: Int) {
@@ -48,5 +48,6 @@ fn made_by(source: Source, sketch: Sketch, days: [Snapshot]) -> Snapshot {
     :difference => days[0].difference(days[1])
     :union_of => Snapshot.union_of(days)
     :trimmed => days[0].trimmed(10)
+    :loaded => Snapshot.load(days[0].save())
   }
 }
