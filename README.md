@@ -74,6 +74,45 @@ An audience may have a ceiling: the most visitors that it can have, for certain.
 - A cut figure leans low on average, since an overestimate is cut and an underestimate isn't raised.
 - A union's ceiling is that sum even where its inputs share visitors. So an audience that isn't exact can have a larger estimate after a union with itself. A sum that's too large for an Int, at over 9 quintillion, counts as none.
 
+## Saved bytes
+A snapshot of n hashes takes 8n + 36 bytes. Every number is unsigned and little-endian.
+
+| Offset | Bytes | What's there |
+|-|-|-|
+| 0 | 7 | The mark, `AUDSNAP` in ASCII |
+| 7 | 1 | The version, which is the number 1 |
+| 8 | 8 | n |
+| 16 | 8 | The cutoff minus 1. An exact audience's cutoff is 2^64. |
+| 24 | 8 | The ceiling, from 0 to 2^63 - 1, or 2^64 - 1 if there's none |
+| 32 | 8n | The hashes, of 8 bytes each, lowest first |
+| 32 + 8n | 4 | The CRC-32 of all the bytes before it. It's the one in zlib, gzip and PNG, which gives 0xcbf43926 for the text `123456789`. |
+
+The first cutoff is 2^64, and each of the others is the one before times 3, divided by 4 and rounded down. That makes 152, and the last is 1. A snapshot has the hash of each of its visitors, if that's below its cutoff. This is the hash, in unsigned 64-bit arithmetic that wraps:
+
+    a = visitor * 0x9e3779b97f4a7c15 + 0x243f6a8885a308d3
+    b = (a xor (a >> 30)) * 0xbf58476d1ce4e5b9
+    c = (b xor (b >> 27)) * 0x94d049bb133111eb
+    hash = c xor (c >> 31)
+
+So this is an exact audience of visitors 0, 1 and 2, in hex. tests/version_1.tests has more.
+
+    415544534e4150 01 0300000000000000 ffffffffffffffff 0300000000000000
+    21a2be4a9ff6b02c 8989142347031794 36afad3b3e03e0e9 d9ad5f0c
+
+`Snapshot.load` fails with the first `LoadError` that applies:
+
+| Reason | It prints as | When |
+|-|-|-|
+| `:not_an_audience` | not a saved audience | The bytes don't begin with the whole mark. |
+| `:unknown_version` | a saved audience of an unknown version | The mark is followed by a byte other than 1. |
+| `:damaged` | a damaged saved audience | There aren't 8n + 36 bytes, the checksum is wrong, or the contents are impossible. |
+
+These contents are impossible:
+- Hashes that are out of order, repeated, or not below the cutoff
+- A cutoff that isn't one of the 152
+- A ceiling that's below n, or from 2^63 to 2^64 - 2
+- A cutoff of 2^64 without a ceiling of n
+
 ## Speed
 These are for default sketches, on one core of a shared AMD EPYC, where times drift by about 20%.
 
