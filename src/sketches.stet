@@ -116,6 +116,29 @@ pub simd fn Sketch.add_all(edit self, visitors: [u64]) {
   for visitor in visitors[at..] { @add(visitor) }
 }
 
+// Counts a snapshot's visitors as its own, at the lower of the two cutoffs.
+pub fn Sketch.take_in(edit self, snapshot: Snapshot) {
+  claim never panics
+  claim terminates
+  claim never allocates
+  claim @cutoff <= min(old @cutoff, snapshot.cutoff) and @capacity() == (old self).capacity()
+
+  @take_cutoff(snapshot.cutoff)
+  for hash in snapshot.hashes {
+    if hash > @highest { break }
+    @queue[@queued] = hash
+    @grow_queue_to(@queued + 1, proof_only([sampling.visitor_of(hash)]))
+  }
+}
+
+fn Sketch.take_cutoff(edit self, cutoff: Cutoff) {
+  if cutoff >= @cutoff { return }
+  @cutoff = cutoff
+  @highest = u64(cutoff - 1)
+  @hashes.keep_below(cutoff)
+  @queued = keep_waiting(edit @queue, 0, @queued, @highest)
+}
+
 // The sampled hashes of `more` visits have been written to the queue, which now ends at `size`.
 spec fn Sketch.has_queued(self, size: Int, more: [u64]) -> Bool {
   0 <= size <= @queue.size

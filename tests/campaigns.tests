@@ -21,7 +21,11 @@ pub fn flyer() -> Snapshot { seen_by(20_900, 21_000) }
 
 // A campaign that was seen by the visitors numbered `from..to`.
 pub fn seen_by(from: Int, to: Int, capacity: Capacity = 4096) -> Snapshot {
+  sketch_of(from, to, capacity).snapshot()
+}
+
+pub fn sketch_of(from: Int, to: Int, capacity: Capacity = 4096) -> Sketch {
   var sketch = Sketch.new(capacity)
   for visitor in from..to { sketch.add(u64(visitor)) }
-  sketch.snapshot()
+  sketch
 }

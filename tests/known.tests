@@ -1,5 +1,5 @@
 // A slow, plain model of ceilings.
-import audience { Estimate, Snapshot }
+import audience { Estimate, Sketch, Snapshot }
 import ../src/estimates { Luck }
 import ../src/plain { SmallCapacity }
 import ./campaigns { Campaign }
@@ -41,6 +41,12 @@ pub fn Known.trimmed(self, max_hashes: SmallCapacity) -> Known {
 
 pub fn Known.reloaded(self) -> Known { known(Snapshot.load(@snapshot.save()), @everyone, @ceiling) }
 
+pub fn Known.rolled_up(all: [Known], capacity: SmallCapacity) -> Known {
+  var sketch = Sketch.new(capacity)
+  for each in all { sketch.take_in(each.snapshot) }
+  known(sketch.snapshot(), Set.of(all.flat_map(each => each.everyone.keys())), none)
+}
+
 // Works out an estimate from the samples alone, and then cuts each figure.
 pub fn plain_estimate(snapshot: Snapshot, ceiling: Int?, luck: Luck = Luck {}) -> Estimate {
   var estimate = estimates.from_samples(snapshot.hashes.size, snapshot.cutoff, luck)
@@ -59,6 +65,7 @@ pub type Step =
   | union_of(List<u8>)
   | trimmed(u8, SmallCapacity)
   | reloaded(u8)
+  | rolled_up(List<u8>, SmallCapacity)
 
 // An empty audience, these campaigns, and what each step makes of the ones before it.
 pub fn made_from(campaigns: [Campaign], steps: [Step]) -> List<Known> {
@@ -76,6 +83,7 @@ pub fn made_from(campaigns: [Campaign], steps: [Step]) -> List<Known> {
       :union_of(all) => Known.union_of(all.map(at => made[at % size]))
       :trimmed(a, max_hashes) => made[a % size].trimmed(max_hashes)
       :reloaded(a) => made[a % size].reloaded()
+      :rolled_up(all, capacity) => Known.rolled_up(all.map(at => made[at % size]), capacity)
     })
   }
 

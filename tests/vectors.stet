@@ -62,6 +62,17 @@ fn agrees_with_sets(seed: Int) -> Bool {
     and is_sample(Snapshot.union_of([a, b]), one.hashes.union(two.hashes), cutoff)
     and is_sample(a.intersection(b), one.hashes.intersection(two.hashes), cutoff)
     and is_sample(a.difference(b), one.hashes.difference(two.hashes), cutoff)
+    and rolls_up(one, two, rng.between(1, pool.size))
+}
+
+fn rolls_up(one: Campaign, two: Campaign, capacity: Int) -> Bool {
+  var sketch = Sketch.new(capacity)
+  for campaign in [one, two] { sketch.take_in(Snapshot.load(campaign.snapshot.save())) }
+
+  everyone = one.hashes.union(two.hashes)
+  var cutoff = min(one.cutoff, two.cutoff)
+  while everyone.count(hash => hash < cutoff) > capacity { cutoff = cutoff * 3 / 4 }
+  is_sample(sketch.snapshot(), everyone, cutoff)
 }
 
 fn main() -> u8 {

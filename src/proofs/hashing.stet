@@ -26,7 +26,7 @@ proof fn shifts_can_be_undone(n: u64) {
   claim shifted_in(shifted_in(shifted_in(n, 31), 31), 62) == n by bits
 }
 
-spec fn visitor_of(hash: u64) -> u64 {
+pub spec fn visitor_of(hash: u64) -> u64 {
   second = shifted_in(shifted_in(hash, 31), 62) *% 0x3196_42b2_d24d_8ec3
   first = shifted_in(shifted_in(second, 27), 54) *% 0x96de_1b17_3f11_9089
   (shifted_in(shifted_in(first, 30), 60) -% offset) *% 0xf1de_83e1_9937_733d

@@ -1,0 +1,127 @@
+import audience { Sketch, Snapshot }
+import random
+import ../src/estimates
+import ../src/plain { Sample, SmallCapacity, Visit, visitor_with_hash }
+import ../src/sampling { hash_of }
+import ./campaigns { Campaign, seen_by, sketch_of, wide }
+import ./known { Step, made_from }
+
+test "30 saved days roll up to the same bytes as one sketch of the month, or their trimmed union" {
+  saved = List.filled_by(30, day => seen_by(10_000 * day, 10_000 * day + 15_000).save())
+  days = saved.map(bytes => Snapshot.load(bytes))
+  var month = Sketch.new()
+  for day, snapshot in reverse days {
+    month.take_in(snapshot)
+    if day == 7 { month.take_in(snapshot) }
+  }
+
+  expect "{month.estimate()}" == "about 295507 (286456 to 304844)"
+  expect month.estimate().samples == 3949
+  expect month.snapshot().save() == seen_by(0, 305_000).save()
+
+  union = Snapshot.union_of(days)
+  expect "{union.estimate()}" == "about 303504 (301572 to 305449)" and union.hashes.size == 72_023
+  expect union.trimmed(4096).save() == month.snapshot().save()
+}
+
+test "a sketch goes on counting after it takes in a snapshot" {
+  var sketch = Sketch.new()
+  sketch.take_in(seen_by(0, 20_000))
+  for visitor in 10_000..30_000 { sketch.add(u64(visitor)) }
+  expect "{sketch.estimate()}" == "about 29180 (28335 to 30049)"
+}
+
+test "a small sketch lowers its cutoff until a snapshot fits" {
+  var sketch = Sketch.new(64)
+  sketch.take_in(seen_by(0, 20_000))
+  expect sketch.snapshot() == wide()
+  expect "{sketch.estimate()}" == "about 20182 (15673 to 25936, unreliable)"
+}
+
+test "a sketch stays exact while the different visitors of both fit" {
+  var sketch = sketch_of(0, 3000)
+  sketch.take_in(seen_by(2000, 4096))
+  expect "{sketch.estimate()}" == "exactly 4096"
+  sketch.add(4095)
+  expect sketch.snapshot() == seen_by(0, 4096)
+  sketch.add(4096)
+  expect "{sketch.estimate()}" == "about 4192 (4118 to 4267)"
+}
+
+test "a sketch takes a lower cutoff, however much room it has" {
+  var sketch = sketch_of(20_900, 21_000)
+  sketch.take_in(wide())
+  expect "{sketch.estimate()}" == "about 20812 (16227 to 26642, unreliable)"
+  expect sketch.estimate().samples == 66
+}
+
+test "a sketch that isn't exact has no ceiling, even if the snapshot had one" {
+  var sketch = Sketch.new()
+  sketch.take_in(seen_by(0, 1000).intersection(seen_by(0, 20_000)))
+  expect "{sketch.estimate()}" == "about 1062 (930 to 1212)"
+  expect sketch.snapshot().ceiling is none
+}
+
+type Event = visit(Visit) | snapshot(u8)
+
+test "a sketch agrees with the model, in any order and with any repeats" (
+  all: [Campaign],
+  steps: [Step],
+  events: [Event],
+  capacity: SmallCapacity,
+  seed: Int,
+) {
+  made = made_from(all, steps)
+  var rng = random.new(seed), retried = events + events
+  rng.shuffle(edit retried)
+  var ends = List<Snapshot>()
+  for order in [events, retried] {
+    var sketch = Sketch.new(capacity), model = plain.sample([], capacity)
+    for event in order {
+      match event {
+        :visit(visit) => {
+          sketch.add(visitor_with_hash(visit.hash()))
+          model = plain.sample(model.hashes + [visit.hash()], capacity, model.cutoff)
+        }
+        :snapshot(at) => {
+          taken = made[at % made.size].snapshot
+          sketch.take_in(taken)
+          lower = min(model.cutoff, taken.cutoff)
+          model = plain.sample(model.hashes + taken.hashes, capacity, lower)
+        }
+      }
+
+      expect_sample(sketch, model)
+    }
+
+    ends.push(sketch.snapshot())
+  }
+
+  expect ends[0] == ends[1]
+}
+
+fn expect_sample(sketch: Sketch, expected: Sample) {
+  expect Sample { hashes: sketch.snapshot().hashes, cutoff: sketch.cutoff } == expected
+  expect sketch.estimate() == estimates.from_samples(expected.hashes.size, expected.cutoff)
+}
+
+// These capacities are on both sides of the queue's, and visits wait in it as snapshots come in.
+test "however visits are split, their roll-up is a sketch of them all" (seed: Int) {
+  var rng = random.new(seed), seen = List<u64>()
+  capacity = rng.between(1, 200)
+  people = rng.between(1, 6 * capacity)
+  var total = Sketch.new(capacity)
+  for _ in 0..8 {
+    visitors = List.filled_by(rng.below(1 << rng.below(10)), _ => u64(rng.below(people)))
+    if rng.chance(0.3) {
+      total.add_all(visitors)
+    } else {
+      var server = Sketch.new(capacity + rng.below(2) * rng.below(200))
+      server.add_all(visitors)
+      total.take_in(Snapshot.load(server.snapshot().save()))
+    }
+
+    seen.extend(visitors.map(visitor => hash_of(visitor)))
+    expect_sample(total, plain.sample(seen, capacity))
+  }
+}
