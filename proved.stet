@@ -6,16 +6,18 @@ import ./src/samples { hashes_of, sample_of, true_count }
 import ./src/sampling { hash_of, keep_all }
 import ./src/shortlists { cutoff_of, gain_ceiling, hashes_in, reach_ceiling, sampled_in }
 
-// A sketch's answers depend on who visited, and not on their order, their repeats or how they were
-// added.
+// A sketch's answers depend on who visited and on the lowest cutoff that it took in, and not on the
+// visits' order, their repeats or how they were added.
 pub fn answer_alike(a: Sketch, b: Sketch) -> ProofOnly<Bool> {
-  spec saw_the_same = a.capacity() == b.capacity() and same_members(a.visits, b.visits)
+  spec saw_the_same = a.capacity() == b.capacity()
+    and a.max_cutoff == b.max_cutoff
+    and same_members(a.visits, b.visits)
   claim if saw_the_same { result }
 
   one = (a.estimate(), a.snapshot())
   two = (b.estimate(), b.snapshot())
   proof if saw_the_same {
-    samples.same_visitors_have_one_cutoff(a.visits, b.visits, a.capacity(), keep_all)
+    samples.same_visitors_have_one_cutoff(a.visits, b.visits, a.capacity(), a.max_cutoff)
     samples.same_visitors_have_one_sample(a.visits, b.visits, a.cutoff)
     hash_lists.ascending_order_is_unique(one.1.hashes, two.1.hashes)
   }

@@ -179,7 +179,7 @@ pub fn HashTable.keep_below(edit self, cutoff: Cutoff) {
     @held().has(hash) == (hash < cutoff and (old self).held().has(hash))
   }
 
-  claim @capacity == old @capacity
+  claim @size <= old @size and @capacity == old @capacity
 
   if cutoff == keep_all { return }
   proof some_slot_is_empty(@buckets)

@@ -1,7 +1,7 @@
 // What a sketch should hold, given its capacity and every visit that it has seen. Only claims use
 // this, so it says nothing of tables or queues.
 import ./hash_lists { same_members }
-import ./sampling { hash_of, keep_all }
+import ./sampling { falls_to, hash_of, is_reachable, keep_all, visitor_with }
 
 // The visitors' hashes that are below the cutoff.
 pub spec fn sample_of(visits: [u64], cutoff: Int) -> SpecSet<u64> {
@@ -16,6 +16,12 @@ pub spec fn sample_of(visits: [u64], cutoff: Int) -> SpecSet<u64> {
 
 pub spec fn hashes_of(visits: [u64]) -> [u64] { visits.map(visitor => hash_of(visitor)) }
 
+pub spec fn visitors_with(hashes: [u64]) -> [u64] {
+  claim hashes_of(result) == hashes
+
+  hashes.map(hash => visitor_with(hash))
+}
+
 // The first cutoff at which the sample fits, going down by a quarter each time.
 pub spec fn cutoff_for(visits: [u64], capacity: Int) -> Int {
   cutoff_from(keep_all, visits, capacity)
@@ -23,7 +29,7 @@ pub spec fn cutoff_for(visits: [u64], capacity: Int) -> Int {
 
 pub spec fn cutoff_from(start: Int, visits: [u64], capacity: Int) -> Int {
   decreases max(start, 0)
-  claim result <= start
+  claim result <= start and falls_to(start, result)
   claim result <= 1 or sample_of(visits, result).size() <= capacity
 
   if start <= 1 or sample_of(visits, start).size() <= capacity { return start }
@@ -95,14 +101,44 @@ pub proof fn cutoff_resumes(visits: [u64], more: [u64], capacity: Int, start: In
   if start > 1 { cutoff_resumes(visits, more, capacity, start * 3 / 4) }
 }
 
-pub proof fn one_more_visit(visits: [u64], visitor: u64, capacity: Int) {
-  spec cutoff = cutoff_for(visits, capacity)
+// Starting partway down gives the same cutoff, unless that start is already below it.
+pub proof fn lower_start_is_a_limit(visits: [u64], capacity: Int, start: Int, lower: Int) {
+  require falls_to(start, lower)
+  decreases max(start, 0)
+  claim cutoff_from(lower, visits, capacity) == min(lower, cutoff_from(start, visits, capacity))
+
+  hash_lists.subset_is_no_larger(sample_of(visits, lower), sample_of(visits, start))
+  if start != lower {
+    lower_start_is_a_limit(visits, capacity, start * 3 / 4, lower)
+  }
+}
+
+// Nobody whose hash is below the cutoff is in just one of them.
+pub spec fn agree_below(a: [u64], b: [u64], cutoff: Int) -> Bool {
+  every hash: u64 {
+    if hash < cutoff { hashes_of(a).has(hash) == hashes_of(b).has(hash) }
+  }
+}
+
+pub proof fn unsampled_visitors_change_nothing(a: [u64], b: [u64], capacity: Int, start: Int) {
+  require agree_below(a, b, start)
+  decreases max(start, 0)
+  claim cutoff_from(start, a, capacity) == cutoff_from(start, b, capacity)
+
+  hash_lists.same_sets_have_one_size(sample_of(a, start), sample_of(b, start))
+  if start > 1 {
+    unsampled_visitors_change_nothing(a, b, capacity, start * 3 / 4)
+  }
+}
+
+pub proof fn one_more_visit(visits: [u64], visitor: u64, capacity: Int, start: Int) {
+  spec cutoff = cutoff_from(start, visits, capacity)
   spec (before, after) = (sample_of(visits, cutoff), sample_of(visits + [visitor], cutoff))
-  spec stays_put = cutoff_for(visits + [visitor], capacity) == cutoff
+  spec stays_put = cutoff_from(start, visits + [visitor], capacity) == cutoff
   claim if before.size() < capacity { stays_put }
   claim if visits.has(visitor) or hash_of(visitor) >= cutoff { stays_put and after == before }
 
-  cutoff_resumes(visits, [visitor], capacity, keep_all)
+  cutoff_resumes(visits, [visitor], capacity, start)
   hash_lists.grows_by_at_most(before, [hash_of(visitor)], after)
   if visits.has(visitor) or hash_of(visitor) >= cutoff {
     hash_lists.same_sets_have_one_size(after, before)

@@ -31,9 +31,43 @@ pub fn lowered(cutoff: Cutoff) -> Cutoff {
   cutoff * 3 / 4
 }
 
-// Whether falling by quarters ever reaches this cutoff.
-pub fn is_reachable(cutoff: Cutoff) -> Bool {
+// Falling by quarters from `start` comes to this cutoff.
+pub spec fn falls_to(start: Int, cutoff: Int) -> Bool {
+  decreases max(start, 0)
+  claim if result { cutoff <= start }
+
+  start == cutoff or (start > 1 and falls_to(start * 3 / 4, cutoff))
+}
+
+// Only these cutoffs occur. So of any two, the higher falls to the lower, and not past it.
+pub spec fn is_reachable(cutoff: Int) -> Bool { falls_to(keep_all, cutoff) }
+
+pub fn can_reach(cutoff: Cutoff) -> Bool {
+  claim result == is_reachable(cutoff)
+
   var reached: Cutoff = keep_all
-  while reached > cutoff { reached = lowered(reached) }
+  while reached > cutoff {
+    invariant falls_to(reached, cutoff) == is_reachable(cutoff)
+
+    reached = lowered(reached)
+  }
+
   reached == cutoff
+}
+
+pub proof fn falls_further(start: Int, middle: Int, end: Int) {
+  require falls_to(start, middle), falls_to(middle, end)
+  decreases max(start, 0)
+  claim falls_to(start, end)
+
+  if start != middle { falls_further(start * 3 / 4, middle, end) }
+}
+
+// A snapshot doesn't name its visitors, so claims work them out from its hashes.
+pub spec fn visitor_with(hash: u64) -> u64 {
+  opaque
+
+  claim hash_of(result) == hash by { every_hash_has_a_visitor(hash) }
+
+  visitor_of(hash)
 }

@@ -81,5 +81,5 @@ fn is_possible(hashes: [u64], cutoff: Cutoff, ceiling: Ceiling?) -> Bool {
 
   if hashes.last() is some(last) and last >= cutoff { return false }
   if ceiling is some(most) and most < hashes.size { return false }
-  if cutoff == keep_all { ceiling == hashes.size } else { sampling.is_reachable(cutoff) }
+  if cutoff == keep_all { ceiling == hashes.size } else { sampling.can_reach(cutoff) }
 }

@@ -4,8 +4,8 @@ import ./estimates { Estimate }
 import ./hash_lists { is_ascending, lists_once }
 import ./hash_table { HashTable }
 import ./rows { lanes_where, width }
-import ./samples { cutoff_for, cutoff_from, hashes_of, sample_of, true_count }
-import ./sampling { Cutoff, hash_of, keep_all }
+import ./samples { cutoff_from, hashes_of, sample_of, true_count, visitors_with }
+import ./sampling { Cutoff, hash_of, is_reachable, keep_all }
 import ./snapshots { Snapshot }
 
 // The most hashes that wait in a sketch's queue between calls.
@@ -31,10 +31,14 @@ pub type Sketch {
   queue: [u64; max_queued + width],
   hashes: HashTable,
   pub readonly cutoff: Cutoff,
-  pub readonly visits: ProofOnly<List<u64>> = proof_only([]),  // For claims. They aren't stored.
+
+  // These are for claims, and aren't stored. A snapshot that's taken in adds its sampled visitors
+  // to the first, and lowers the second to its own cutoff.
+  pub readonly visits: ProofOnly<List<u64>> = proof_only([]),
+  pub readonly max_cutoff: ProofOnly<Cutoff> = proof_only(keep_all),
 }
   // Its cutoff has fallen no further than it had to.
-  claim @cutoff == cutoff_for(@visits, @hashes.capacity)
+  claim @cutoff == cutoff_from(@max_cutoff, @visits, @hashes.capacity) and is_reachable(@max_cutoff)
   // It has the hash of every visitor below its cutoff, and no others.
   claim have_between_them(@hashes, @queue[..@queued], sample_of(@visits, @cutoff))
   claim @queued <= @queue_limit <= @hashes.capacity - @hashes.size
@@ -55,7 +59,7 @@ pub spec fn Sketch.sampled(self) -> SpecSet<u64> { sample_of(@visits, @cutoff) }
 pub fn Sketch.new(capacity: Capacity = 4096) -> Sketch {
   claim never panics
   claim terminates
-  claim result.cutoff == keep_all
+  claim result.cutoff == keep_all and result.max_cutoff == keep_all
   claim result.visits.is_empty() and result.capacity() == capacity
 
   Sketch {
@@ -72,7 +76,7 @@ pub inline fn Sketch.add(edit self, visitor: u64) {
   claim never panics
   claim terminates
   claim never allocates
-  claim @cutoff <= old @cutoff
+  claim @cutoff <= old @cutoff and @max_cutoff == old @max_cutoff
   claim @visits == old @visits + [visitor] and @capacity() == (old self).capacity()
 
   // The cutoff stays put while there's room.
@@ -83,7 +87,7 @@ pub inline fn Sketch.add(edit self, visitor: u64) {
     @cutoff == old @cutoff and @sampled() == (old self).sampled()
   }
 
-  proof samples.one_more_visit(@visits, visitor, @capacity())
+  proof samples.one_more_visit(@visits, visitor, @capacity(), @max_cutoff)
 
   // Whether a visitor is sampled can't be predicted. So every hash is stored, with no branch.
   hash = hash_of(visitor)
@@ -96,7 +100,7 @@ pub simd fn Sketch.add_all(edit self, visitors: [u64]) {
   claim never panics
   claim terminates
   claim never allocates
-  claim @cutoff <= old @cutoff
+  claim @cutoff <= old @cutoff and @max_cutoff == old @max_cutoff
   claim @visits == old @visits + visitors and @capacity() == (old self).capacity()
 
   var at = 0
@@ -121,21 +125,44 @@ pub fn Sketch.take_in(edit self, snapshot: Snapshot) {
   claim never panics
   claim terminates
   claim never allocates
-  claim @cutoff <= min(old @cutoff, snapshot.cutoff) and @capacity() == (old self).capacity()
+  claim @cutoff <= old @cutoff and @max_cutoff == min(old @max_cutoff, snapshot.cutoff)
+  claim @visits == old @visits + visitors_with(snapshot.hashes)
+  claim @capacity() == (old self).capacity()
 
-  @take_cutoff(snapshot.cutoff)
-  for hash in snapshot.hashes {
-    if hash > @highest { break }
-    @queue[@queued] = hash
-    @grow_queue_to(@queued + 1, proof_only([sampling.visitor_of(hash)]))
+  @limit_cutoff(snapshot.cutoff)
+  hashes = snapshot.hashes
+  var at = 0
+  while at < hashes.size and hashes[at] <= @highest {
+    invariant @visits == old @visits + visitors_with(hashes)[..at]
+
+    spec more = [sampling.visitor_with(hashes[at])]
+    prove hashes_of(@visits + more) == hashes_of(@visits) + [hashes[at]]
+    @queue[@queued] = hashes[at]
+    @grow_queue_to(@queued + 1, proof_only(more))
+    at += 1
   }
+
+  // The hashes ascend, so none of the rest is sampled.
+  spec rest = visitors_with(hashes[at..])
+  prove every hash in hashes[at..] { hash >= @cutoff }
+  prove hashes_of(@visits + rest) == hashes_of(@visits) + hashes[at..]
+  proof samples.cutoff_resumes(@visits, rest, @capacity(), @max_cutoff)
+  proof samples.unsampled_visitors_change_nothing(@visits, @visits + rest, @capacity(), @cutoff)
+  @visits = proof_only(@visits + rest)
 }
 
-fn Sketch.take_cutoff(edit self, cutoff: Cutoff) {
-  if cutoff >= @cutoff { return }
-  @cutoff = cutoff
-  @highest = u64(cutoff - 1)
-  @hashes.keep_below(cutoff)
+fn Sketch.limit_cutoff(edit self, limit: Cutoff) {
+  proved require is_reachable(limit)
+  claim @cutoff == min(old @cutoff, limit) and @max_cutoff == min(old @max_cutoff, limit)
+  claim @visits == old @visits and @capacity() == (old self).capacity()
+
+  proof samples.lower_start_is_a_limit(@visits, @capacity(), keep_all, @max_cutoff)
+  proof samples.lower_start_is_a_limit(@visits, @capacity(), keep_all, limit)
+  @max_cutoff = proof_only(min(@max_cutoff, limit))
+  if limit >= @cutoff { return }
+  @cutoff = limit
+  @highest = u64(limit - 1)
+  @hashes.keep_below(limit)
   @queued = keep_waiting(edit @queue, 0, @queued, @highest)
 }
 
@@ -147,11 +174,11 @@ spec fn Sketch.has_queued(self, size: Int, more: [u64]) -> Bool {
 
 inline fn Sketch.grow_queue_to(edit self, size: Int, more: ProofOnly<List<u64>>) {
   proved require @has_queued(size, more)
-  claim @cutoff <= old @cutoff
+  claim @cutoff <= old @cutoff and @max_cutoff == old @max_cutoff
   claim @visits == old @visits + more and @capacity() == (old self).capacity()
 
   if size <= @queue_limit {
-    proof samples.cutoff_resumes(@visits, more, @capacity(), keep_all)
+    proof samples.cutoff_resumes(@visits, more, @capacity(), @max_cutoff)
     proof hash_lists.grows_by_at_most(
       @hashes.held(),
       @queue[..size],
@@ -168,16 +195,16 @@ inline fn Sketch.grow_queue_to(edit self, size: Int, more: ProofOnly<List<u64>>)
 // inlined into the caller's loop.
 simd fn Sketch.empty_queue(edit self, size: Int, more: ProofOnly<List<u64>>) {
   proved require @has_queued(size, more)
-  claim @cutoff <= old @cutoff
+  claim @cutoff <= old @cutoff and @max_cutoff == old @max_cutoff
   claim @visits == old @visits + more and @capacity() == (old self).capacity()
 
   spec visits = @visits + more
   spec capacity = @capacity()
-  proof samples.cutoff_resumes(@visits, more, capacity, keep_all)
+  proof samples.cutoff_resumes(@visits, more, capacity, @max_cutoff)
   var waiting = size
   loop {
     invariant have_between_them(@hashes, @queue[..waiting], sample_of(visits, @cutoff))
-    invariant cutoff_from(@cutoff, visits, capacity) == cutoff_for(visits, capacity)
+    invariant cutoff_from(@cutoff, visits, capacity) == cutoff_from(@max_cutoff, visits, capacity)
 
     done = @hashes.add_while_room(@queue[..waiting])
     prove have_between_them(@hashes, @queue[done..waiting], sample_of(visits, @cutoff))
@@ -251,8 +278,10 @@ pub fn Sketch.estimate(self) -> Estimate {
   claim identical(result, estimates.from_samples(result.samples, @cutoff))
   claim (result.quality is :exact) == (@cutoff == keep_all)
 
-  // It's called exact just while all of the visitors fit, and then it's their true number.
-  claim (result.quality is :exact) == (true_count(@visits) <= @capacity())
+  // It's called exact just while all that it took in was exact and all of the visitors fit, and
+  // then it's their true number.
+  claim (result.quality is :exact)
+    == (@max_cutoff == keep_all and true_count(@visits) <= @capacity())
   claim if result.quality is :exact {
     result.samples == true_count(@visits) and identical(result.visitors, F64(result.samples))
   }
@@ -278,6 +307,7 @@ pub fn Sketch.snapshot(self) -> Snapshot {
 
   // So the checks in `from_sorted` can't fail.
   prove is_ascending(hashes) and every hash in hashes { hash < @cutoff }
+  proof sampling.falls_further(keep_all, @max_cutoff, @cutoff)
   snapshots.from_sorted(hashes, @cutoff)
 }
 

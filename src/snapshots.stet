@@ -5,7 +5,7 @@ import ./estimates { Estimate }
 import ./hash_lists { is_ascending }
 import ./matching
 import ./merges
-import ./sampling { Cutoff, keep_all }
+import ./sampling { Cutoff, falls_to, is_reachable, keep_all }
 import ./unions
 
 part saving
@@ -18,12 +18,14 @@ pub type Snapshot {
 }
   claim is_ascending(@hashes)
   claim every hash in @hashes { hash < @cutoff }
+  claim is_reachable(@cutoff)
   claim if @cutoff == keep_all { @ceiling == @hashes.size }
   claim ceilings.allows(@ceiling, @hashes.size)
 
 pub fn from_sorted(take hashes: List<u64>, cutoff: Cutoff) -> Snapshot {
   require every i in 1..hashes.size { hashes[i - 1] < hashes[i] }
   require every hash in hashes { hash < cutoff }
+  proved require is_reachable(cutoff)
   claim if cutoff < keep_all { result.ceiling is none }
 
   Snapshot.new(hashes, cutoff, none)
@@ -31,7 +33,7 @@ pub fn from_sorted(take hashes: List<u64>, cutoff: Cutoff) -> Snapshot {
 
 inline fn Snapshot.new(take hashes: List<u64>, cutoff: Cutoff, from_inputs: Ceiling?) -> Snapshot {
   proved require is_ascending(hashes) and every hash in hashes { hash < cutoff }
-  proved require ceilings.allows(from_inputs, hashes.size)
+  proved require is_reachable(cutoff) and ceilings.allows(from_inputs, hashes.size)
 
   ceiling = ceilings.of_audience(hashes.size, cutoff, from_inputs)
   Snapshot { hashes, cutoff, ceiling }
@@ -185,8 +187,24 @@ pub fn Snapshot.trimmed(self, max_hashes: Int) -> Snapshot {
 
   claim if @hashes.size <= max_hashes { result == self } else { result.cutoff < @cutoff }
 
+  // It stops at the first cutoff that fits.
+  claim every higher: Cutoff {
+    if falls_to(@cutoff, higher) and higher > result.cutoff { @below(higher).size > max_hashes }
+  }
+
   var cutoff = @cutoff
-  while @below(cutoff).size > max_hashes { cutoff = sampling.lowered(cutoff) }
+  while @below(cutoff).size > max_hashes {
+    invariant is_reachable(cutoff) and cutoff <= @cutoff
+    invariant cutoff == @cutoff or @hashes.size > max_hashes
+    invariant every higher: Cutoff {
+      if falls_to(@cutoff, higher) { falls_to(cutoff, higher) or @below(higher).size > max_hashes }
+    }
+
+    prove cutoff > 1 by { prove @below(cutoff).has(@below(cutoff)[1]) }
+    proof sampling.falls_further(keep_all, cutoff, cutoff * 3 / 4)
+    cutoff = sampling.lowered(cutoff)
+  }
+
   Snapshot.new(@below(cutoff), cutoff, @ceiling)
 }
 

@@ -26,7 +26,7 @@ proof fn shifts_can_be_undone(n: u64) {
   claim shifted_in(shifted_in(shifted_in(n, 31), 31), 62) == n by bits
 }
 
-pub spec fn visitor_of(hash: u64) -> u64 {
+spec fn visitor_of(hash: u64) -> u64 {
   second = shifted_in(shifted_in(hash, 31), 62) *% 0x3196_42b2_d24d_8ec3
   first = shifted_in(shifted_in(second, 27), 54) *% 0x96de_1b17_3f11_9089
   (shifted_in(shifted_in(first, 30), 60) -% offset) *% 0xf1de_83e1_9937_733d
@@ -44,4 +44,26 @@ proof fn hash_can_be_undone(visitor: u64) {
   inverse_undoes(shifted_in(spread, 30), first_multiplier, 0x96de_1b17_3f11_9089)
   shifts_can_be_undone(first)
   shifts_can_be_undone(second)
+}
+
+proof fn undone_shifts_can_be_redone(n: u64) {
+  claim shifted_in(shifted_in(shifted_in(n, 30), 60), 30) == n by bits
+  claim shifted_in(shifted_in(shifted_in(n, 27), 54), 27) == n by bits
+  claim shifted_in(shifted_in(shifted_in(n, 31), 62), 31) == n by bits
+}
+
+proof fn every_hash_has_a_visitor(hash: u64) {
+  claim hash_of(visitor_of(hash)) == hash
+
+  third = shifted_in(shifted_in(hash, 31), 62)
+  second = third *% 0x3196_42b2_d24d_8ec3
+  first = shifted_in(shifted_in(second, 27), 54) *% 0x96de_1b17_3f11_9089
+  spread = shifted_in(shifted_in(first, 30), 60)
+  inverse_undoes(spread -% offset, 0xf1de_83e1_9937_733d, splitmix.increment)
+  prove visitor_of(hash) *% splitmix.increment +% offset == spread
+  undone_shifts_can_be_redone(first)
+  inverse_undoes(shifted_in(shifted_in(second, 27), 54), 0x96de_1b17_3f11_9089, first_multiplier)
+  undone_shifts_can_be_redone(second)
+  inverse_undoes(third, 0x3196_42b2_d24d_8ec3, second_multiplier)
+  undone_shifts_can_be_redone(hash)
 }
