@@ -5,6 +5,7 @@ import ./src/hash_lists { same_members }
 import ./src/samples { hashes_of, sample_of, true_count }
 import ./src/sampling { hash_of, keep_all }
 import ./src/shortlists { cutoff_of, gain_ceiling, hashes_in, reach_ceiling, sampled_in }
+import ./src/snapshots { bytes_have_one_snapshot, checksum_shows_change, snapshot_has_one_form }
 
 // A sketch's answers depend on who visited and on the lowest cutoff that it took in, and not on the
 // visits' order, their repeats or how they were added.
@@ -225,6 +226,33 @@ pub fn is_said_to_miss(seen: Sketch, missed: Sketch, visitor: u64) -> Bool {
 
   proof hash_stands_for_visitor(seen.visits, visitor)
   seen.snapshot().difference(missed.snapshot()).hashes.has(hash_of(visitor))
+}
+
+// What's saved loads as an equal snapshot.
+pub proof fn loading_undoes_saving(snapshot: Snapshot) {
+  claim if snapshot.save() returns bytes { Snapshot.load(bytes) == snapshot }
+
+  if snapshot.save() returns bytes and Snapshot.load(bytes) returns loaded {
+    bytes_have_one_snapshot(bytes, snapshot, loaded)
+  }
+}
+
+// Any bytes that load are just what saving that snapshot gives.
+pub proof fn saving_undoes_loading(bytes: [u8]) {
+  claim if Snapshot.load(bytes) returns loaded { loaded.save() == bytes }
+
+  if Snapshot.load(bytes) returns loaded and loaded.save() returns again {
+    snapshot_has_one_form(loaded, bytes, again)
+  }
+}
+
+pub proof fn changed_byte_is_refused(bytes: [u8], changed: [u8], at: Int, byte: u8) {
+  require 0 <= at < bytes.size, byte != bytes[at], changed == bytes.with_item_at(at, byte)
+  claim if Snapshot.load(bytes) succeeds { Snapshot.load(changed) fails }
+
+  if Snapshot.load(bytes) succeeds and Snapshot.load(changed) succeeds {
+    checksum_shows_change(bytes, changed, at, byte)
+  }
 }
 
 proof fn passed_over_adds_nobody(

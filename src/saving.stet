@@ -29,11 +29,25 @@ pub LoadError is Shown {
   }
 }
 
+// The layout in README.md. It shares nothing with the code, so that a change to that is caught.
+pub spec fn Snapshot.is_saved_as(self, bytes: [u8]) -> Bool {
+  end = 32 + 8 * @hashes.size
+  bytes.size == end + 4
+    and bytes.starts_with("AUDSNAP")
+    and bytes[7] == 1
+    and bytes.load_le64(8) == @hashes.size
+    and bytes.load_le64(16) == @cutoff - 1
+    and bytes.load_le64(24) == (if @ceiling is some(most) { Int(most) } else { (1 << 64) - 1 })
+    and (every i, hash in @hashes { bytes.load_le64(32 + 8 * i) == hash })
+    and bytes.load_le32(end) == crc.crc32_of(0, bytes[..end])
+}
+
 // Bytes that `Snapshot.load` turns back into an equal snapshot: 8 for each hash, and 36 more.
 pub fn Snapshot.save(self) -> List<u8> {
   claim never panics
   claim terminates
   claim result.size == 8 * @hashes.size + 36
+  claim @is_saved_as(result)
 
   var bytes = List<u8>()
   bytes.reserve_exact(hashes_at + 8 * @hashes.size + checksum_size)
@@ -51,6 +65,14 @@ pub fn Snapshot.save(self) -> List<u8> {
 pub fn Snapshot.load(bytes: [u8]) -> Snapshot fails LoadError {
   claim never panics
   claim terminates
+  claim if succeeds { result.is_saved_as(bytes) }
+  claim every saved: Snapshot {
+    if saved.is_saved_as(bytes) { succeeds }
+  }
+
+  claim (fails :not_an_audience) == not bytes.starts_with("AUDSNAP")
+  claim (fails :unknown_version)
+    == (bytes.starts_with("AUDSNAP") and bytes.size > 7 and bytes[7] != 1)
 
   if not bytes.starts_with(mark) { fail :not_an_audience }
   if bytes.size > version_at and bytes[version_at] != version { fail :unknown_version }

@@ -8,7 +8,7 @@ import ./merges
 import ./sampling { Cutoff, falls_to, is_reachable, keep_all }
 import ./unions
 
-part saving
+part saving, proofs/saving
 
 // A sample of an audience: its hashes that are below the cutoff, in ascending order.
 pub type Snapshot {
