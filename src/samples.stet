@@ -120,6 +120,20 @@ pub spec fn agree_below(a: [u64], b: [u64], cutoff: Int) -> Bool {
   }
 }
 
+pub proof fn hashes_join(a: [u64], b: [u64]) {
+  claim every hash: u64 {
+    hashes_of(a + b).has(hash) == (hashes_of(a).has(hash) or hashes_of(b).has(hash))
+  }
+}
+
+pub proof fn agreements_join(a: [u64], like_a: [u64], b: [u64], like_b: [u64], cutoff: Int) {
+  require agree_below(a, like_a, cutoff), agree_below(b, like_b, cutoff)
+  claim agree_below(a + b, like_a + like_b, cutoff)
+
+  hashes_join(a, b)
+  hashes_join(like_a, like_b)
+}
+
 pub proof fn unsampled_visitors_change_nothing(a: [u64], b: [u64], capacity: Int, start: Int) {
   require agree_below(a, b, start)
   decreases max(start, 0)
@@ -128,6 +142,24 @@ pub proof fn unsampled_visitors_change_nothing(a: [u64], b: [u64], capacity: Int
   hash_lists.same_sets_have_one_size(sample_of(a, start), sample_of(b, start))
   if start > 1 {
     unsampled_visitors_change_nothing(a, b, capacity, start * 3 / 4)
+  }
+}
+
+// A sketch with fewer visitors and more room has discarded no more.
+pub proof fn part_has_no_lower_cutoff(
+  part: [u64],
+  room: Int,
+  whole: [u64],
+  capacity: Int,
+  start: Int,
+) {
+  require capacity <= room, every visitor in part { whole.has(visitor) }
+  decreases max(start, 0)
+  claim cutoff_from(start, whole, capacity) <= cutoff_from(start, part, room)
+
+  hash_lists.subset_is_no_larger(sample_of(part, start), sample_of(whole, start))
+  if start > 1 {
+    part_has_no_lower_cutoff(part, room, whole, capacity, start * 3 / 4)
   }
 }
 
