@@ -1,4 +1,4 @@
-// Compares a shortlist's error ranges with the true counts.
+// Compares the error ranges of shortlists, trimmed snapshots and roll-ups with the true counts.
 import audience { Capacity, Estimate, Sketch, Snapshot, shortlist }
 import random
 import ./campaigns { seen_by }
@@ -49,6 +49,25 @@ test "at every place on a shortlist, the gain and the reach are usually inside t
 
   // One in 20 is 2 misses. The limit allows about three standard deviations for chance.
   for misses in gain_misses + reach_misses { expect misses <= 6 }
+}
+
+test "trimmed days, and a roll-up of them with room to spare, are usually inside their ranges" {
+  max_hashes = each(1, 10, 100, 299)
+  var trimmed_hits = 0, total_hits = 0
+  for trial in 0..400 {
+    days = List.filled_by(3, day => {
+      first = trial * 700 + day * 200
+      seen_by(first, first + 300, 300).trimmed(max_hashes)
+    })
+
+    var total = Sketch.new(700)
+    for day in days { total.take_in(day) }
+    trimmed_hits += Int(is_inside(300, days[0].estimate()))
+    total_hits += Int(is_inside(700, total.estimate()))
+  }
+
+  // 95% is 380 hits. The limit allows about three standard deviations for chance.
+  expect trimmed_hits >= 367 and total_hits >= 367
 }
 
 fn draw_audiences(market: Market, edit rng: random.Rng) -> List<List<u64>> {

@@ -149,3 +149,8 @@ test "loading takes no more memory than its bytes, whatever count they give" {
   expect sim.bytes_allocated(() => { reason = refusal(bytes) }) <= bytes.size
   expect reason == if count == 1000 { none } else { :damaged }
 }
+
+test "loading takes no more memory than its bytes, however few they are" {
+  bytes = seen_by(0, each(0..70)).save()
+  expect sim.bytes_allocated(() => { _ = refusal(bytes) }) <= bytes.size
+}
