@@ -14,10 +14,10 @@ None.
 8. No estimate, low or high is above its audience's ceiling, and no ceiling is below the true count.
 9. If a shortlist is shorter than I asked for, no campaign that it left out has a single new visitor.
 10. However visits are split among sketches, if I save each, load them and take them into a new sketch of no larger capacity than any of them, it answers just as if it had seen every visit itself.
-11. What I save loads as an equal snapshot, and any bytes that load are just what saving that snapshot gives. Bytes that load today always will.
+11. What I save loads as an equal snapshot, and any bytes that load are just what saving that snapshot gives. Any later change that stops today's bytes loading must be caught.
 12. Loading never panics, and never takes memory out of proportion to its bytes. A change to any one byte is always refused.
 13. Taking in a snapshot again changes nothing. Nor does the order of snapshots and visits matter.
-14. All of these hold for loaded and trimmed snapshots, and for a sketch that has taken some in, whose visitors count as its own. So do the hashes that were discarded from them.
+14. All of these hold for loaded and trimmed snapshots, and for a sketch that has taken some in, whose visitors count as its own.
 
 ## Other rules
 - When a new hash doesn't fit, the cutoff falls by a quarter, as many times as it takes. So a sketch that isn't exact usually holds from three quarters of its capacity to all of it.

@@ -38,16 +38,70 @@ demo/main.stet is a longer example, which `stet build demo/main.stet -o tmp/demo
 | `sketch.snapshot()` | Copies its hashes into a `Snapshot`, the sorted form that can be combined. |
 | `a.union(b)`, `a.intersection(b)`, `a.difference(b)` | Combines two snapshots into another, at the lower of their cutoffs. |
 | `Snapshot.union_of(snapshots)` | The union of many. |
+| `snapshot.trimmed(max_hashes)` | A copy with at most that many hashes, which has to be 1 or more. |
+| `snapshot.save()`, `Snapshot.load(bytes)` | Turns a snapshot into bytes, and back. `load` may fail with a `LoadError`. |
+| `sketch.take_in(snapshot)` | Counts a snapshot's visitors as the sketch's own. |
 | `sketch.estimate()`, `snapshot.estimate()` | Returns an `Estimate`. |
 | `snapshot.ceiling` | The most visitors that it can have, for certain, or none. |
 | `audience.shortlist(snapshots, count)` | Picks up to `count` campaigns, each time the one with the largest estimated gain, or the earliest of those that tie. It passes over a campaign only while that's certain to add nobody, which is when its gain's ceiling is 0. Each `Pick` has the `campaign`'s position, its `gain`, and the `reach` so far. |
+
+## Saving nightly, and rolling up later
+You store the bytes, so the package needs no permissions. Here nightly.stet is run once for each day, from 0 to 29:
+
+```stet file=nightly.stet
+import agency/audience { Sketch }
+import io
+
+fn main() {
+  day = Env.args().first()?.to_int() else panic("give the day's number")
+  var video = Sketch.new()
+  for visitor in 0..15_000 { video.add(u64(10_000 * day + visitor)) }
+  io.save("video-{day}.audience", video.snapshot().save())
+}
+```
+Then roll_up.stet takes the days in, and goes on counting. It stops if one is missing or refused.
+
+```stet file=roll_up.stet
+import agency/audience { Sketch, Snapshot }
+import io
+
+fn main() -> u8 {
+  var video = Sketch.new()
+  for day in 0..30 {
+    bytes = io.read("video-{day}.audience")
+    saved = Snapshot.load(bytes) catch reason {
+      Log.line("can't load day {day}: {reason}")
+      return 1
+    }
+
+    video.take_in(saved)
+  }
+
+  Console.print("30 days: {video.estimate()}")
+  for visitor in 300_000..315_000 { video.add(u64(visitor)) }
+  Console.print("and today: {video.estimate()}")
+  0
+}
+```
+```text file=roll_up.txt
+30 days: about 295507 (286456 to 304844)
+and today: about 304188 (295003 to 313658)
+```
+- A sketch takes the lower of its cutoff and the snapshot's, and holds the hashes of both that are below it. If they don't fit, its cutoff falls by a quarter as many times as it takes.
+- It stays exact only if both were exact and their different visitors fit. Otherwise it has no ceiling, even if the snapshot had one.
+- Taking in a snapshot again changes nothing, so a job can be retried. Nor does the order of snapshots and visits matter.
+- A roll-up answers just like one sketch of every visit, if its capacity is no larger than that of any sketch that was saved.
+- **One snapshot with a low cutoff leaves a sketch rougher, however much room it has.** A cutoff never rises again. A default sketch that takes in 20,000 visitors from a sketch of capacity 64 samples only one visitor in 315, of those that it had and of all that come later.
+- Trimming also lowers a cutoff by a quarter as many times as it takes. The copy keeps its ceiling, but isn't exact once its cutoff has fallen. One that already fits comes back equal.
+- **A careful forgery can't be detected.** A change to any one byte is always refused, but the checksum has no key, so anyone can write bytes that load.
+- **Saved bytes reveal the sampled visitors,** since each hash can be undone. For an exact audience, that's all of them. Guard the bytes as you would the visitors' numbers.
 
 ## Reading an estimate
 An `Estimate` has `visitors`, a 95% range from `low` to `high`, the number of `samples` (hashes) behind it, and a `quality`:
 
 | Quality | Meaning |
 |-|-|
-| `:exact` | No sketch behind it has discarded a hash. |
+| `:exact` | No sketch or trimming behind it has discarded a hash. |
 | `:reliable` | It has at least 100 samples. |
 | `:unreliable` | It has fewer. Go by its range, or use larger sketches. |
 
@@ -56,7 +110,7 @@ An `Estimate` has `visitors`, a 95% range from `low` to `high`, the number of `s
 - Among many campaigns with nearly equal gains, a shortlist picks the one that was overestimated most, so its figures lean high. A pick's ranges allow for that, and so they widen with the number of campaigns offered. Among 1,000, a gain's is about twice as wide as a difference's. In the monthly report below, the `low` of the reach is 7% under its estimate after 3 picks of 1,000, and 13% after 50. These ranges are safe and not narrow, so they're wider than they need be when the winners are clear.
 - Picking one at a time may miss the best set.
 - **A gain of 0 means "can't tell", and isn't advice to buy.** A pick with a low cutoff, from a huge campaign or a small sketch, can leave another campaign with no sample to add. That one is still listed, as "about 0 (0 to 1000, unreliable)", whether all of its visitors are new or none are. It counts like any other pick, so it can lower the cutoff, and then the reach is rougher and may even fall.
-- A union isn't trimmed. It keeps the lowest cutoff among its inputs, so it can hold as many hashes as they do together.
+- A union isn't trimmed unless you ask. It keeps the lowest cutoff among its inputs, so it can hold as many hashes as they do together.
 - The hash has no key, since the agency assigns the visitor numbers, and it can be undone. So a sketch doesn't hide who its sampled visitors are. Don't let visitors choose their own numbers: just 4,097 chosen ones make a default sketch report 18 quintillion visitors as reliable, and others make `add` 30 times slower.
 
 ## Ceilings
@@ -65,7 +119,8 @@ An audience may have a ceiling: the most visitors that it can have, for certain.
 | Audience | Its ceiling |
 |-|-|
 | An exact one, however it was made | Its count |
-| A sketch that has discarded a hash, or its snapshot | None |
+| A sketch that isn't exact, or its snapshot | None |
+| A loaded or trimmed snapshot | The one that it had |
 | Any other intersection | The lowest that either input has |
 | Any other difference | Its first input's |
 | Any other union, of two or of many | The sum of its inputs', or none if any has none |
@@ -127,6 +182,13 @@ bench/report.stet makes an agency's monthly report on 1,000 campaigns. Its sketc
 | The union of all, and 101 shortlists | 15 ms | 20 ms |
 | All of it | 0.95 s | 2.0 s |
 
+bench/rollup.stet saves 30 days of 1,000 campaigns, and then loads them and takes them into 1,000 sketches. The bytes stay in memory, so add the time that your storage takes.
+
+| 30,000 snapshots | Their bytes | Saving | Loading and taking in, AVX-512 | AVX2 |
+|-|-|-|-|-|
+| The month of that report | 417 MB | 80 ms | 150 ms | 180 ms |
+| With 15,000 visitors a day in every campaign | 855 MB | 100 ms | 240 ms | 280 ms |
+
 bench/main.stet times single calls, and bench/odd.stet tiny and unusual inputs.
 
 | Job | AVX-512 | AVX2 |
@@ -144,12 +206,12 @@ Proved, of the code that callers run, with its table, queue and vector merges:
 
 | What holds | Where it's claimed |
 |-|-|
-| A sketch holds the hash of every visitor below its cutoff and no others, and so does its snapshot. Its cutoff is the first at which they all fit, going down by a quarter each time. | src/sketches.stet, in the terms of src/samples.stet |
-| A sketch's count is marked exact just while its different visitors number no more than its capacity. | src/sketches.stet |
+| A sketch holds the hash of every visitor below its cutoff and no others, and so does its snapshot. Its cutoff is the first at which they all fit, going down by a quarter each time, from the lowest that it has taken in, if any. | src/sketches.stet, in the terms of src/samples.stet |
+| A sketch's count is marked exact just while its different visitors number no more than its capacity, and all that it took in was exact. | src/sketches.stet |
 | No two visitors share a hash. | src/sampling.stet |
 | A sketch's or a combination's count that's marked exact is the true one. | src/sketches.stet, proved.stet |
-| A sketch's answers depend only on its capacity and on who visited. So a repeat visit changes none, and `add_all` has the same effect as `add`. | proved.stet |
-| Adding visitors never allocates or raises the cutoff. A table has at least two slots for each hash of its capacity, and fewer than four, or else just eight in all. | src/sketches.stet, src/hash_table.stet |
+| A sketch's answers depend only on its capacity, on who visited, and on the lowest cutoff that it took in. So a repeated visit or snapshot changes none, nor does their order, and `add_all` has the same effect as `add`. | proved.stet |
+| Adding visitors or taking in a snapshot never allocates or raises the cutoff. A table has at least two slots for each hash of its capacity, and fewer than four, or else just eight in all. | src/sketches.stet, src/hash_table.stet |
 | A combination has the lowest cutoff among its inputs. Below that, it holds exactly the union, intersection or difference of their hashes, in order and each once. Nobody is said to have missed a campaign that they saw. | src/snapshots.stet, proved.stet |
 | An exact estimate has no margin, and any other is marked unreliable just when it has fewer than 100 samples. | src/estimates.stet |
 | A sketch's or a combination's estimate is inside its range, up to a trillion samples and a trillion visitors before any cut. | src/estimates.stet, src/snapshots.stet |
@@ -158,19 +220,26 @@ Proved, of the code that callers run, with its table, queue and vector merges:
 | Each pick on a shortlist had the largest gain, as it's reported, among the campaigns not yet picked. It wasn't certain to add nobody, and was the earliest such of any that tied. None is there twice. Its `gain` and `reach` come from the right samples, cutoff and ceiling. | audience.stet, in the terms of src/shortlists.stet |
 | No figure of a gain or a reach is above its ceiling, and neither ceiling is below the true count. A gain of 0 is marked unreliable. | audience.stet, proved.stet |
 | If a shortlist is shorter than was asked for, no campaign that it left out has a single new visitor. | proved.stet |
-| Making a sketch, adding, estimating, taking a snapshot, combining and shortlisting all finish, and don't panic. | On each of those calls |
+| Saving writes the layout above, and just the bytes that are some snapshot's in that layout load. Any others are refused for the first reason that applies. | src/saving.stet |
+| What's saved loads as an equal snapshot, and bytes that load are just what saving it gives. With any one byte changed, they're refused. | proved.stet |
+| However visits are split among sketches, saving each, loading them and taking them into a new sketch that's no larger than any gives the answers of one that saw every visit. | proved.stet |
+| A trimmed snapshot has the first cutoff at which it fits, all of its hashes below that, and the same ceiling. | src/snapshots.stet |
+| A trimmed snapshot, or a sketch that has taken some in, is still a sample of all the visitors behind it, with no ceiling below their number. So the rules above hold of those too. | proved.stet |
+| Making a sketch, adding, estimating, taking a snapshot, combining, trimming, saving, loading, taking in and shortlisting all finish, and don't panic. | On each of those calls |
 
 Where the proofs stop:
-- They assume that memory doesn't run out, and that Stet's own sort, heap and lists keep their claims.
+- They assume that memory doesn't run out, and that Stet's own sort, heap, lists and CRC keep their claims.
 - They say nothing about chance. An estimate that isn't exact is proved to be its samples divided by the cutoff's share of all hashes (to 12 digits) and rounded, before any cut, and never to fall as samples are added at one cutoff.
 - They're about the source, and not the vector instructions that it's compiled to.
 
 Only tested:
 - The hash samples visitors evenly, and estimates are unbiased before any cut.
-- Ranges hold the true count about 95% of the time or more, on a shortlist too. No claim says how wide a range is.
+- Ranges hold the true count about 95% of the time or more, on a shortlist and after trimming or taking in too. No claim says how wide a range is.
 - A pick's estimates, and any of over a trillion visitors, are inside their ranges.
 - A default sketch's table takes exactly 64 KB, and the rest of a sketch under 700 bytes.
 - A snapshot takes at most 16 bytes for each of its hashes, and 1 KB more, however it was made.
-- An estimate prints as shown above.
+- Loading takes no more memory than its bytes.
+- Bytes that another tool wrote from this page load, and their visitors still have the same hashes.
+- An estimate or a refusal prints as shown above. test/readme.sh runs the nightly save and the roll-up from this page.
 
-Tests also compare sketches, merges, ceilings and shortlists with slow, plain versions. Two scripts run real vector instructions, with and without AVX-512. test/vectors.sh compares sketches of odd hashes with plain sets, and slow/report.sh checks every answer in the monthly report against a recorded digest.
+Tests also compare sketches, merges, ceilings, trimming, roll-ups and shortlists with slow, plain versions. Two scripts run real vector instructions, with and without AVX-512. test/vectors.sh compares sketches of odd hashes with plain sets, and slow/report.sh checks every answer in the monthly report against a recorded digest.

@@ -265,7 +265,7 @@ pub proof fn changed_byte_is_refused(bytes: [u8], changed: [u8], at: Int, byte: 
   }
 }
 
-pub proof fn trimming_keeps_the_truth(snapshot: Snapshot, people: [u64], max_hashes: Size) {
+pub proof fn trimming_keeps_the_truth(snapshot: Snapshot, people: [u64], max_hashes: Int) {
   require stands_for(snapshot, people), max_hashes >= 1
   claim stands_for(snapshot.trimmed(max_hashes), people)
 }
