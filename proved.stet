@@ -5,7 +5,7 @@ import ./src/hash_lists { same_members }
 import ./src/samples { agree_below, cutoff_from, hashes_of, sample_of, true_count, visitors_with }
 import ./src/sampling { hash_of, keep_all }
 import ./src/shortlists { cutoff_of, gain_ceiling, hashes_in, reach_ceiling, sampled_in }
-import ./src/snapshots { bytes_have_one_snapshot, checksum_shows_change, snapshot_has_one_form }
+import ./src/snapshots { checksum_shows_change, snapshot_has_one_form }
 
 // A sketch's answers depend on who visited and on the lowest cutoff that it took in, and not on the
 // visits' order, their repeats or how they were added.
@@ -241,10 +241,6 @@ pub fn is_said_to_miss(seen: Sketch, missed: Sketch, visitor: u64) -> Bool {
 // What's saved loads as an equal snapshot.
 pub proof fn loading_undoes_saving(snapshot: Snapshot) {
   claim if snapshot.save() returns bytes { Snapshot.load(bytes) == snapshot }
-
-  if snapshot.save() returns bytes and Snapshot.load(bytes) returns loaded {
-    bytes_have_one_snapshot(bytes, snapshot, loaded)
-  }
 }
 
 // Any bytes that load are just what saving that snapshot gives.
@@ -295,12 +291,6 @@ pub fn with_snapshot(sketch: Sketch, snapshot: Snapshot) -> Sketch {
     sketch.max_cutoff,
   )
   proof samples.lower_start_is_a_limit(sketch.visits, sketch.capacity(), keep_all, both.max_cutoff)
-  proof samples.cutoff_resumes(
-    sketch.visits,
-    visitors_with(snapshot.hashes),
-    sketch.capacity(),
-    both.max_cutoff,
-  )
   both
 }
 
@@ -410,7 +400,6 @@ pub fn roll_up_is_like_one_sketch(
       capacity,
       keep_all,
     )
-    prove visits_of(parts[.._done + 1]) == visits_of(parts[.._done]) + part.visits
     proof samples.agreements_join(
       total.visits,
       visits_of(parts[.._done]),

@@ -46,12 +46,7 @@ pub fn can_reach(cutoff: Cutoff) -> Bool {
   claim result == is_reachable(cutoff)
 
   var reached: Cutoff = keep_all
-  while reached > cutoff {
-    invariant falls_to(reached, cutoff) == is_reachable(cutoff)
-
-    reached = lowered(reached)
-  }
-
+  while reached > cutoff { reached = lowered(reached) }
   reached == cutoff
 }
 

@@ -133,8 +133,6 @@ pub fn Sketch.take_in(edit self, snapshot: Snapshot) {
   hashes = snapshot.hashes
   var at = 0
   while at < hashes.size and hashes[at] <= @highest {
-    invariant @visits == old @visits + visitors_with(hashes)[..at]
-
     spec more = [sampling.visitor_with(hashes[at])]
     prove hashes_of(@visits + more) == hashes_of(@visits) + [hashes[at]]
     @queue[@queued] = hashes[at]

@@ -194,8 +194,6 @@ pub fn Snapshot.trimmed(self, max_hashes: Int) -> Snapshot {
 
   var cutoff = @cutoff
   while @below(cutoff).size > max_hashes {
-    invariant is_reachable(cutoff) and cutoff <= @cutoff
-    invariant cutoff == @cutoff or @hashes.size > max_hashes
     invariant every higher: Cutoff {
       if falls_to(@cutoff, higher) { falls_to(cutoff, higher) or @below(higher).size > max_hashes }
     }

@@ -65,5 +65,4 @@ proof fn every_hash_has_a_visitor(hash: u64) {
   inverse_undoes(shifted_in(shifted_in(second, 27), 54), 0x96de_1b17_3f11_9089, first_multiplier)
   undone_shifts_can_be_redone(second)
   inverse_undoes(third, 0x3196_42b2_d24d_8ec3, second_multiplier)
-  undone_shifts_can_be_redone(hash)
 }

@@ -1,26 +1,12 @@
-// Why snapshots and their saved bytes match one to one.
+// Why a snapshot has just one saved form, and a changed byte is noticed.
 part of snapshots
-
-pub proof fn bytes_have_one_snapshot(bytes: [u8], a: Snapshot, b: Snapshot) {
-  require a.is_saved_as(bytes), b.is_saved_as(bytes)
-  claim a == b
-}
 
 pub proof fn snapshot_has_one_form(snapshot: Snapshot, a: [u8], b: [u8]) {
   require snapshot.is_saved_as(a), snapshot.is_saved_as(b)
   claim a == b
 
   end = a.size - 4
-  prove a[..8] == b[..8]
-  prove every word in 1..end / 8 { a.load_le64(8 * word) == b.load_le64(8 * word) } by {
-    if word >= 4 {
-      prove a.load_le64(32 + 8 * (word - 4)) == snapshot.hashes[word - 4]
-    }
-  }
-
   prove every at in 8..end { a[at] == b[at] } by { loads_same(a, 8 * (at / 8), b, 8 * (at / 8)) }
-  prove a[..end] == b[..end]
-  prove a[end..] == b[end..]
 }
 
 spec fn has_good_checksum(bytes: [u8]) -> Bool {
@@ -34,10 +20,5 @@ pub proof fn checksum_shows_change(bytes: [u8], changed: [u8], at: Int, byte: u8
   claim byte == bytes[at]
 
   end = bytes.size - 4
-  if at < end {
-    prove changed[..end] == bytes[..end].with_item_at(at, byte)
-    crc.crc32_shows_change(0, bytes[..end], at, byte)
-  } else {
-    prove changed[..end] == bytes[..end]
-  }
+  if at < end { crc.crc32_shows_change(0, bytes[..end], at, byte) }
 }
