@@ -17,7 +17,9 @@ None.
 11. What I save loads as an equal snapshot, and any bytes that load are just what saving that snapshot gives. Any later change that stops today's bytes loading must be caught.
 12. Loading never panics, and never takes memory out of proportion to its bytes. A change to any one byte is always refused.
 13. Taking in a snapshot again changes nothing. Nor does the order of snapshots and visits matter.
-14. All of these hold for loaded and trimmed snapshots, and for a sketch that has taken some in, whose visitors count as its own.
+14. A label comes back from saving and loading just as I gave it.
+15. A label never changes an estimate or a shortlist.
+16. All of these hold for loaded, trimmed and labelled snapshots, and for a sketch that has taken some in, whose visitors count as its own.
 
 ## Other rules
 - When a new hash doesn't fit, the cutoff falls by a quarter, as many times as it takes. So a sketch that isn't exact usually holds from three quarters of its capacity to all of it.
@@ -27,5 +29,7 @@ None.
 - A reach is one union of all the picks, and not a chain of unions. So once it isn't exact, its ceiling is the sum of the picks' own, even if the first few were known to overlap.
 - A campaign that exact picks have covered is passed over only while the reach is exact. After that its gain's ceiling is its own count, so it can be picked with a gain of 0.
 - Bytes that end partway through the mark are not a saved audience. The mark alone is damaged. The mark and an unknown version are refused for that version, whatever follows.
+- Giving the empty label takes a label off. The copy equals one that never had a label, and saves as the same bytes.
+- Labels are compared byte for byte. So two that look alike, such as "é" as one character and as two, are different.
 - A sketch takes a snapshot's lower cutoff even if the snapshot has no hashes, or a ceiling of 0.
 - Trimming to fewer than one hash is a mistake in the caller, and panics, as a capacity of 0 does.
