@@ -5,6 +5,7 @@ pub module
 
 import ./src/ceilings
 import ./src/estimates
+import ./src/labels
 import ./src/sampling
 import ./src/shortlists
 import ./src/sketches
@@ -14,6 +15,8 @@ pub type Sketch = sketches.Sketch
 pub type Capacity = sketches.Capacity
 pub type Snapshot = snapshots.Snapshot
 pub type LoadError = snapshots.LoadError
+pub type Label = labels.Label
+pub type LabelTooLong = labels.LabelTooLong
 pub type Cutoff = sampling.Cutoff
 pub type Ceiling = ceilings.Ceiling
 pub type Estimate = estimates.Estimate

@@ -83,7 +83,7 @@ pub fn Snapshot.load(bytes: [u8]) -> Snapshot fails LoadError {
   field = bytes.load_le64(ceiling_at)
   ceiling = Ceiling.of(field)
   if field != ceiling_field(ceiling) or not is_possible(hashes, cutoff, ceiling) { fail :damaged }
-  Snapshot { hashes, cutoff, ceiling }
+  Snapshot { hashes, cutoff, ceiling, label: "" }
 }
 
 fn ceiling_field(ceiling: Ceiling?) -> u64 { u64(ceiling else return no_ceiling) }

@@ -3,6 +3,7 @@ import sorted/numbers
 import ./ceilings { Ceiling }
 import ./estimates { Estimate }
 import ./hash_lists { is_ascending }
+import ./labels { Label, LabelTooLong }
 import ./matching
 import ./merges
 import ./sampling { Cutoff, falls_to, is_reachable, keep_all }
@@ -15,6 +16,7 @@ pub type Snapshot {
   pub readonly hashes: List<u64>,
   pub readonly cutoff: Cutoff,
   pub readonly ceiling: Ceiling?,
+  pub readonly label: Label,  // It's empty unless one was given.
 }
   claim is_ascending(@hashes)
   claim every hash in @hashes { hash < @cutoff }
@@ -36,7 +38,16 @@ inline fn Snapshot.new(take hashes: List<u64>, cutoff: Cutoff, from_inputs: Ceil
   proved require is_reachable(cutoff) and ceilings.allows(from_inputs, hashes.size)
 
   ceiling = ceilings.of_audience(hashes.size, cutoff, from_inputs)
-  Snapshot { hashes, cutoff, ceiling }
+  Snapshot { hashes, cutoff, ceiling, label: "" }
+}
+
+// A copy with this label, in place of any that it had. A label is kept exactly as it's given.
+pub fn Snapshot.labelled(self, label: Str) -> Snapshot fails LabelTooLong {
+  claim never panics
+  claim terminates
+
+  if label.size > labels.max_size { fail LabelTooLong { size: label.size } }
+  Snapshot { ..self, label }
 }
 
 // How many visitors are in this audience.
@@ -203,7 +214,7 @@ pub fn Snapshot.trimmed(self, max_hashes: Int) -> Snapshot {
     cutoff = sampling.lowered(cutoff)
   }
 
-  Snapshot.new(@below(cutoff), cutoff, @ceiling)
+  Snapshot { ..Snapshot.new(@below(cutoff), cutoff, @ceiling), label: @label }
 }
 
 // Its hashes that are below this cutoff.
