@@ -130,7 +130,9 @@ An audience may have a ceiling: the most visitors that it can have, for certain.
 - A union's ceiling is that sum even where its inputs share visitors. So an audience that isn't exact can have a larger estimate after a union with itself. A sum that's too large for an Int, at over 9 quintillion, counts as none.
 
 ## Saved bytes
-A snapshot of n hashes takes 8n + 36 bytes. Every number is unsigned and little-endian.
+A snapshot of n hashes is saved as version 1 if its label is empty, and takes 8n + 36 bytes. With a label of m bytes, it's saved as version 2, and takes 8n + m + 37. So bytes from before there were labels still load, with an empty one. A program built back then refuses a labelled audience as an unknown version.
+
+Every number is unsigned and little-endian. This is version 1:
 
 | Offset | Bytes | What's there |
 |-|-|-|
@@ -141,6 +143,14 @@ A snapshot of n hashes takes 8n + 36 bytes. Every number is unsigned and little-
 | 24 | 8 | The ceiling, from 0 to 2^63 - 1, or 2^64 - 1 if there's none |
 | 32 | 8n | The hashes, of 8 bytes each, lowest first |
 | 32 + 8n | 4 | The CRC-32 of all the bytes before it. It's the one in zlib, gzip and PNG, which gives 0xcbf43926 for the text `123456789`. |
+
+Version 2 has the number 2 at offset 7. It's otherwise the same up to the end of the hashes, and then has:
+
+| Offset | Bytes | What's there |
+|-|-|-|
+| 32 + 8n | 1 | m, from 1 to 200 |
+| 33 + 8n | m | The label in UTF-8, with no terminator or padding |
+| 33 + 8n + m | 4 | The CRC-32 of all the bytes before it |
 
 The first cutoff is 2^64, and each of the others is the one before times 3, divided by 4 and rounded down. That makes 152, and the last is 1. A snapshot has the hash of each of its visitors, if that's below its cutoff. This is the hash, in unsigned 64-bit arithmetic that wraps:
 
@@ -154,19 +164,25 @@ So this is an exact audience of visitors 0, 1 and 2, in hex. tests/version_1.tes
     415544534e4150 01 0300000000000000 ffffffffffffffff 0300000000000000
     21a2be4a9ff6b02c 8989142347031794 36afad3b3e03e0e9 d9ad5f0c
 
+And here it is labelled "spring". tests/version_2.tests has more.
+
+    415544534e4150 02 0300000000000000 ffffffffffffffff 0300000000000000
+    21a2be4a9ff6b02c 8989142347031794 36afad3b3e03e0e9 06 737072696e67 f3c8b369
+
 `Snapshot.load` fails with the first `LoadError` that applies:
 
 | Reason | It prints as | When |
 |-|-|-|
 | `:not_an_audience` | not a saved audience | The bytes don't begin with the whole mark. |
-| `:unknown_version` | a saved audience of an unknown version | The mark is followed by a byte other than 1. |
-| `:damaged` | a damaged saved audience | There aren't 8n + 36 bytes, the checksum is wrong, or the contents are impossible. |
+| `:unknown_version` | a saved audience of an unknown version | The mark is followed by a byte other than 1 or 2. |
+| `:damaged` | a damaged saved audience | There aren't 8n + 36 bytes in version 1 or 8n + m + 37 in version 2, the checksum is wrong, or the contents are impossible. |
 
 These contents are impossible:
 - Hashes that are out of order, repeated, or not below the cutoff
 - A cutoff that isn't one of the 152
 - A ceiling that's below n, or from 2^63 to 2^64 - 2
 - A cutoff of 2^64 without a ceiling of n
+- In version 2, an m of 0 or over 200, or a label that isn't valid UTF-8
 
 ## Speed
 These are for default sketches, on one core of a shared AMD EPYC, where times drift by about 20%.

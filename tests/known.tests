@@ -1,11 +1,11 @@
-// A slow, plain model of ceilings.
-import audience { Estimate, Sketch, Snapshot }
+// A slow, plain model of ceilings and labels.
+import audience { Estimate, Label, Sketch, Snapshot }
 import ../src/estimates { Luck }
 import ../src/plain { SmallCapacity }
 import ./campaigns { Campaign }
 
-// A snapshot, the hashes of everyone who is really in it, and the ceiling that it should have.
-pub data Known { snapshot: Snapshot, everyone: Set<u64>, ceiling: Int? }
+// A snapshot, the hashes of everyone who is really in it, and the ceiling and label it should have.
+pub data Known { snapshot: Snapshot, everyone: Set<u64>, ceiling: Int?, label: Text = "" }
 
 fn known(snapshot: Snapshot, everyone: Set<u64>, unless_exact: Int?) -> Known {
   is_exact = snapshot.estimate().quality is :exact
@@ -36,10 +36,16 @@ pub fn Known.union_of(all: [Known]) -> Known {
 }
 
 pub fn Known.trimmed(self, max_hashes: SmallCapacity) -> Known {
-  known(@snapshot.trimmed(max_hashes), @everyone, @ceiling)
+  Known { ..known(@snapshot.trimmed(max_hashes), @everyone, @ceiling), label: @label }
 }
 
-pub fn Known.reloaded(self) -> Known { known(Snapshot.load(@snapshot.save()), @everyone, @ceiling) }
+pub fn Known.labelled(self, label: Str) -> Known {
+  Known { ..self, snapshot: @snapshot.labelled(label), label }
+}
+
+pub fn Known.reloaded(self) -> Known {
+  Known { ..known(Snapshot.load(@snapshot.save()), @everyone, @ceiling), label: @label }
+}
 
 pub fn Known.rolled_up(all: [Known], capacity: SmallCapacity) -> Known {
   var sketch = Sketch.new(capacity)
@@ -64,6 +70,7 @@ pub type Step =
   | difference(u8, u8)
   | union_of(List<u8>)
   | trimmed(u8, SmallCapacity)
+  | labelled(u8, Label)
   | reloaded(u8)
   | rolled_up(List<u8>, SmallCapacity)
 
@@ -82,6 +89,7 @@ pub fn made_from(campaigns: [Campaign], steps: [Step]) -> List<Known> {
       :difference(a, b) => made[a % size].difference(made[b % size])
       :union_of(all) => Known.union_of(all.map(at => made[at % size]))
       :trimmed(a, max_hashes) => made[a % size].trimmed(max_hashes)
+      :labelled(a, label) => made[a % size].labelled(label)
       :reloaded(a) => made[a % size].reloaded()
       :rolled_up(all, capacity) => Known.rolled_up(all.map(at => made[at % size]), capacity)
     })

@@ -14,7 +14,16 @@ test "unions of a month's overlapping days can be kept in little memory" {
   expect sizes == List.filled(40, 1029)
 }
 
-type Source = sketch | union | intersection | difference | union_of | trimmed | loaded
+type Source =
+  | sketch
+  | union
+  | intersection
+  | difference
+  | union_of
+  | trimmed
+  | loaded
+  | labelled
+  | loaded_with_label
 
 // Keeps so many results that their spare room would outweigh what one call needs while it works.
 test "any snapshot takes at most 16 bytes for each of its hashes, and 1 KB more" (seed: Int) {
@@ -49,5 +58,7 @@ fn made_by(source: Source, sketch: Sketch, days: [Snapshot]) -> Snapshot {
     :union_of => Snapshot.union_of(days)
     :trimmed => days[0].trimmed(10)
     :loaded => Snapshot.load(days[0].save())
+    :labelled => days[0].labelled("a".repeat(200))
+    :loaded_with_label => Snapshot.load(days[0].labelled("a".repeat(200)).save())
   }
 }

@@ -22,7 +22,7 @@ const trimmed = """
   4936e3339ed71d00 1675c37c62f15600 a191c3d9
   """
 
-fn from_hex(hex: Str) -> List<u8> {
+pub fn from_hex(hex: Str) -> List<u8> {
   codec.from_hex(hex.words().list().join("")) else panic("it's hex")
 }
 
