@@ -261,6 +261,15 @@ pub proof fn changed_byte_is_refused(bytes: [u8], changed: [u8], at: Int, byte: 
   }
 }
 
+// A label comes back from saving and loading just as it was given.
+pub fn label_after_loading(snapshot: Snapshot, label: Str) -> Text {
+  claim if label.size <= 200 { succeeds and result.bytes == label.bytes }
+
+  labelled = snapshot.labelled(label)
+  proof loading_undoes_saving(labelled)
+  Snapshot.load(labelled.save()).label
+}
+
 pub proof fn trimming_keeps_the_truth(snapshot: Snapshot, people: [u64], max_hashes: Int) {
   require stands_for(snapshot, people), max_hashes >= 1
   claim stands_for(snapshot.trimmed(max_hashes), people)

@@ -296,6 +296,7 @@ pub fn Sketch.snapshot(self) -> Snapshot {
   claim every hash: u64 { result.hashes.has(hash) == @sampled().has(hash) }
   claim result.hashes.size == @sampled().size()
   claim if @cutoff < keep_all { result.ceiling is none }
+  claim result.label == ""
 
   new_hashes = @new_in_queue()
   var hashes = @hashes.list(spare: new_hashes.size)

@@ -29,6 +29,7 @@ pub fn from_sorted(take hashes: List<u64>, cutoff: Cutoff) -> Snapshot {
   require every hash in hashes { hash < cutoff }
   proved require is_reachable(cutoff)
   claim if cutoff < keep_all { result.ceiling is none }
+  claim result.label == ""
 
   Snapshot.new(hashes, cutoff, none)
 }
@@ -41,10 +42,17 @@ inline fn Snapshot.new(take hashes: List<u64>, cutoff: Cutoff, from_inputs: Ceil
   Snapshot { hashes, cutoff, ceiling, label: "" }
 }
 
+// They're equal, apart from their labels.
+pub spec fn Snapshot.has_contents_of(self, other: Snapshot) -> Bool {
+  @hashes == other.hashes and @cutoff == other.cutoff and @ceiling == other.ceiling
+}
+
 // A copy with this label, in place of any that it had. A label is kept exactly as it's given.
 pub fn Snapshot.labelled(self, label: Str) -> Snapshot fails LabelTooLong {
   claim never panics
   claim terminates
+  claim fails == (label.size > 200)
+  claim if succeeds { result.label == label and result.has_contents_of(self) }
 
   if label.size > labels.max_size { fail LabelTooLong { size: label.size } }
   Snapshot { ..self, label }
@@ -74,6 +82,7 @@ pub fn Snapshot.estimate(self) -> Estimate {
 pub fn Snapshot.union(self, other: Snapshot) -> Snapshot {
   claim never panics
   claim terminates
+  claim result.label == ""
   claim result.cutoff == min(@cutoff, other.cutoff)
   claim every hash: u64 {
     result.hashes.has(hash)
@@ -92,6 +101,7 @@ pub fn Snapshot.union(self, other: Snapshot) -> Snapshot {
 pub fn Snapshot.intersection(self, other: Snapshot) -> Snapshot {
   claim never panics
   claim terminates
+  claim result.label == ""
   claim result.cutoff == min(@cutoff, other.cutoff)
   claim every hash: u64 {
     result.hashes.has(hash)
@@ -118,6 +128,7 @@ pub fn Snapshot.intersection(self, other: Snapshot) -> Snapshot {
 pub fn Snapshot.difference(self, other: Snapshot) -> Snapshot {
   claim never panics
   claim terminates
+  claim result.label == ""
   claim result.cutoff == min(@cutoff, other.cutoff)
   claim every hash: u64 {
     result.hashes.has(hash)
@@ -139,6 +150,7 @@ pub fn Snapshot.difference(self, other: Snapshot) -> Snapshot {
 pub fn Snapshot.union_of(audiences: [Snapshot]) -> Snapshot {
   claim never panics
   claim terminates
+  claim result.label == ""
   claim every audience in audiences { result.cutoff <= audience.cutoff }
   claim result.cutoff == keep_all or any audience in audiences { result.cutoff == audience.cutoff }
   claim every hash: u64 {
@@ -191,7 +203,7 @@ pub fn Snapshot.trimmed(self, max_hashes: Int) -> Snapshot {
   claim never panics
   claim terminates
   claim result.hashes.size <= max_hashes
-  claim result.cutoff <= @cutoff and result.ceiling == @ceiling
+  claim result.cutoff <= @cutoff and result.ceiling == @ceiling and result.label == @label
   claim every hash: u64 {
     result.hashes.has(hash) == (hash < result.cutoff and @hashes.has(hash))
   }
