@@ -270,6 +270,52 @@ pub fn label_after_loading(snapshot: Snapshot, label: Str) -> Text {
   Snapshot.load(labelled.save()).label
 }
 
+// A label never changes an estimate.
+pub proof fn label_changes_no_estimate(a: Snapshot, b: Snapshot) {
+  require a.has_contents_of(b)
+  claim identical(a.estimate(), b.estimate())
+}
+
+// Nor does it change what's made from its snapshot. src/snapshots.stet says so of trimming.
+pub proof fn labels_change_no_combination(a: Snapshot, b: Snapshot, c: Snapshot, d: Snapshot) {
+  require a.has_contents_of(c), b.has_contents_of(d)
+  claim a.union(b) == c.union(d)
+  claim a.intersection(b) == c.intersection(d)
+  claim a.difference(b) == c.difference(d)
+
+  hash_lists.ascending_order_is_unique(a.union(b).hashes, c.union(d).hashes)
+  hash_lists.ascending_order_is_unique(a.intersection(b).hashes, c.intersection(d).hashes)
+  hash_lists.ascending_order_is_unique(a.difference(b).hashes, c.difference(d).hashes)
+}
+
+pub proof fn labels_change_no_union_of_many(a: [Snapshot], b: [Snapshot]) {
+  require shortlists.have_same_contents(a, b)
+  claim Snapshot.union_of(a) == Snapshot.union_of(b)
+
+  prove Snapshot.union_of(a).cutoff == Snapshot.union_of(b).cutoff
+  prove a.map(each => each.ceiling) == b.map(each => each.ceiling)
+
+  hash_lists.ascending_order_is_unique(Snapshot.union_of(a).hashes, Snapshot.union_of(b).hashes)
+}
+
+pub fn label_changes_no_roll_up(sketch: Sketch, a: Snapshot, b: Snapshot) -> ProofOnly<Bool> {
+  claim if a.has_contents_of(b) { result }
+
+  answer_alike(with_snapshot(sketch, a), with_snapshot(sketch, b))
+}
+
+// Labels change nothing on a shortlist: not its picks, their order or any figure.
+pub proof fn labels_change_no_shortlist(a: [Snapshot], b: [Snapshot], count: Size) {
+  require shortlists.have_same_contents(a, b)
+  claim identical(shortlist(a, count), shortlist(b, count))
+
+  (picks, others) = (shortlist(a, count), shortlist(b, count))
+  n = min(picks.size, others.size)
+  shortlists.picks_agree(a, b, picks, others, n)
+  if n < picks.size { shortlists.pick_ignores_labels(a, b, picks[..n], picks[n]) }
+  if n < others.size { shortlists.pick_ignores_labels(b, a, others[..n], others[n]) }
+}
+
 pub proof fn trimming_keeps_the_truth(snapshot: Snapshot, people: [u64], max_hashes: Int) {
   require stands_for(snapshot, people), max_hashes >= 1
   claim stands_for(snapshot.trimmed(max_hashes), people)

@@ -6,7 +6,7 @@ import ./hash_table { HashTable }
 import ./sampling { Cutoff, keep_all }
 import ./snapshots { Snapshot }
 
-part proofs/shortlists
+part proofs/labels, proofs/shortlists
 
 // Its ranges are wider than a difference's or a union's, since luck may be why it was picked.
 pub data Pick {
