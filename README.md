@@ -39,6 +39,7 @@ demo/main.stet is a longer example, which `stet build demo/main.stet -o tmp/demo
 | `a.union(b)`, `a.intersection(b)`, `a.difference(b)` | Combines two snapshots into another, at the lower of their cutoffs. |
 | `Snapshot.union_of(snapshots)` | The union of many. |
 | `snapshot.trimmed(max_hashes)` | A copy with at most that many hashes, which has to be 1 or more. |
+| `snapshot.labelled(label)`, `snapshot.label` | Makes a copy with that label, and reads it. `labelled` may fail with `LabelTooLong`. |
 | `snapshot.save()`, `Snapshot.load(bytes)` | Turns a snapshot into bytes, and back. `load` may fail with a `LoadError`. |
 | `sketch.take_in(snapshot)` | Counts a snapshot's visitors as the sketch's own. |
 | `sketch.estimate()`, `snapshot.estimate()` | Returns an `Estimate`. |
@@ -46,7 +47,7 @@ demo/main.stet is a longer example, which `stet build demo/main.stet -o tmp/demo
 | `audience.shortlist(snapshots, count)` | Picks up to `count` campaigns, each time the one with the largest estimated gain, or the earliest of those that tie. It passes over a campaign only while that's certain to add nobody, which is when its gain's ceiling is 0. Each `Pick` has the `campaign`'s position, its `gain`, and the `reach` so far. |
 
 ## Saving nightly, and rolling up later
-You store the bytes, so the package needs no permissions. Here nightly.stet is run once for each day, from 0 to 29:
+You store the bytes, so the package needs no permissions. Here nightly.stet is run once for each day, from 0 to 29, and labels what it saves:
 
 ```stet file=nightly.stet
 import agency/audience { Sketch }
@@ -56,10 +57,10 @@ fn main() {
   day = Env.args().first()?.to_int() else panic("give the day's number")
   var video = Sketch.new()
   for visitor in 0..15_000 { video.add(u64(10_000 * day + visitor)) }
-  io.save("video-{day}.audience", video.snapshot().save())
+  io.save("video-{day}.audience", video.snapshot().labelled("video day {day}").save())
 }
 ```
-Then roll_up.stet takes the days in, and goes on counting. It stops if one is missing or refused.
+Then roll_up.stet takes the days in, and goes on counting. It stops if one is missing, is refused or has the wrong label, as a misnamed file would.
 
 ```stet file=roll_up.stet
 import agency/audience { Sketch, Snapshot }
@@ -71,6 +72,11 @@ fn main() -> u8 {
     bytes = io.read("video-{day}.audience")
     saved = Snapshot.load(bytes) catch reason {
       Log.line("can't load day {day}: {reason}")
+      return 1
+    }
+
+    if saved.label != "video day {day}" {
+      Log.line("day {day} has the wrong label: {saved.label}")
       return 1
     }
 
@@ -95,6 +101,20 @@ and today: about 304188 (295003 to 313658)
 - Trimming also lowers a cutoff by a quarter as many times as it takes. The copy keeps its ceiling, but isn't exact once its cutoff has fallen. One that already fits comes back equal.
 - **A careful forgery can't be detected.** A change to any one byte is always refused, but the checksum has no key, so anyone can write bytes that load.
 - **Saved bytes reveal the sampled visitors,** since each hash can be undone. For an exact audience, that's all of them. Guard the bytes as you would the visitors' numbers.
+
+## Labels
+A label is any text of up to 200 bytes in UTF-8, and is kept exactly as it's given. A longer one is refused, and never cut short. That prints as "a label of 201 bytes is over the limit of 200".
+
+| Snapshot | Its label |
+|-|-|
+| `snapshot.labelled(label)` | That one, in place of any that it had. Its hashes, cutoff and ceiling are the same. |
+| A loaded or trimmed one | The one that it had |
+| Any union, intersection or difference | Empty |
+| A sketch's, whatever that took in | Empty |
+
+- A label changes no estimate or shortlist, but snapshots with different labels aren't equal. To compare the rest, give both the empty label.
+- `load` and `take_in` don't know which label you expect, so check it between them, as the roll-up above does.
+- **A day that was saved before there were labels has an empty one, so that roll-up stops at it.** Once you're sure which day it is, load it, label it and save it again.
 
 ## Reading an estimate
 An `Estimate` has `visitors`, a 95% range from `low` to `high`, the number of `samples` (hashes) behind it, and a `quality`:
@@ -236,12 +256,14 @@ Proved, of the code that callers run, with its table, queue and vector merges:
 | Each pick on a shortlist had the largest gain, as it's reported, among the campaigns not yet picked. It wasn't certain to add nobody, and was the earliest such of any that tied. None is there twice. Its `gain` and `reach` come from the right samples, cutoff and ceiling. | audience.stet, in the terms of src/shortlists.stet |
 | No figure of a gain or a reach is above its ceiling, and neither ceiling is below the true count. A gain of 0 is marked unreliable. | audience.stet, proved.stet |
 | If a shortlist is shorter than was asked for, no campaign that it left out has a single new visitor. | proved.stet |
-| Saving writes the layout above, and just the bytes that are some snapshot's in that layout load. Any others are refused for the first reason that applies. | src/saving.stet |
+| Saving writes the layout above, in either version, and just the bytes that are some snapshot's in that layout load. Any others are refused for the first reason that applies. | src/saving.stet |
 | What's saved loads as an equal snapshot, and bytes that load are just what saving it gives. With any one byte changed, they're refused. | proved.stet |
 | However visits are split among sketches, saving each, loading them and taking them into a new sketch that's no larger than any gives the answers of one that saw every visit. | proved.stet |
 | A trimmed snapshot has the first cutoff at which it fits, all of its hashes below that, and the same ceiling. | src/snapshots.stet |
 | A trimmed snapshot, or a sketch that has taken some in, is still a sample of all the visitors behind it, with no ceiling below their number. So the rules above hold of those too. | proved.stet |
-| Making a sketch, adding, estimating, taking a snapshot, combining, trimming, saving, loading, taking in and shortlisting all finish, and don't panic. | On each of those calls |
+| A label is refused just if it's over 200 bytes, and each snapshot has the label that's given above. A label comes back from saving and loading byte for byte. | src/snapshots.stet, src/sketches.stet, proved.stet |
+| A label changes no estimate and nothing on a shortlist. Nor does it change a combination, the rest of a trimmed copy, or the answers of a sketch that takes its snapshot in. | proved.stet, src/snapshots.stet |
+| Making a sketch, adding, estimating, taking a snapshot, labelling, combining, trimming, saving, loading, taking in and shortlisting all finish, and don't panic. | On each of those calls |
 
 Where the proofs stop:
 - They assume that memory doesn't run out, and that Stet's own sort, heap, lists and CRC keep their claims.
@@ -256,6 +278,6 @@ Only tested:
 - A snapshot takes at most 16 bytes for each of its hashes, and 1 KB more, however it was made.
 - Loading takes no more memory than its bytes.
 - Bytes that another tool wrote from this page load, and their visitors still have the same hashes.
-- An estimate or a refusal prints as shown above. test/readme.sh runs the nightly save and the roll-up from this page.
+- An estimate or a refusal prints as shown above. test/readme.sh runs the nightly save and the roll-up from this page, and checks that a misnamed day stops it.
 
 Tests also compare sketches, merges, ceilings, trimming, roll-ups and shortlists with slow, plain versions. Two scripts run real vector instructions, with and without AVX-512. test/vectors.sh compares sketches of odd hashes with plain sets, and slow/report.sh checks every answer in the monthly report against a recorded digest.

@@ -17,3 +17,12 @@ stet build roll_up.stet --dev -o roll_up
 for day in $(seq 0 29); do ./nightly "$day"; done
 ./roll_up > printed.txt
 diff roll_up.txt printed.txt
+
+# A misnamed day stops the roll-up before it prints any figure.
+cp video-8.audience video-7.audience
+status=0
+./roll_up > printed.txt 2> logged.txt || status=$?
+cat logged.txt
+test "$status" = 1
+test ! -s printed.txt
+grep -q 'day 7 has the wrong label: "video day 8"$' logged.txt
