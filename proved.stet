@@ -266,7 +266,6 @@ pub fn label_after_loading(snapshot: Snapshot, label: Str) -> Text {
   claim if label.size <= 200 { succeeds and result.bytes == label.bytes }
 
   labelled = snapshot.labelled(label)
-  proof loading_undoes_saving(labelled)
   Snapshot.load(labelled.save()).label
 }
 
@@ -282,18 +281,11 @@ pub proof fn labels_change_no_combination(a: Snapshot, b: Snapshot, c: Snapshot,
   claim a.union(b) == c.union(d)
   claim a.intersection(b) == c.intersection(d)
   claim a.difference(b) == c.difference(d)
-
-  hash_lists.ascending_order_is_unique(a.union(b).hashes, c.union(d).hashes)
-  hash_lists.ascending_order_is_unique(a.intersection(b).hashes, c.intersection(d).hashes)
-  hash_lists.ascending_order_is_unique(a.difference(b).hashes, c.difference(d).hashes)
 }
 
 pub proof fn labels_change_no_union_of_many(a: [Snapshot], b: [Snapshot]) {
   require shortlists.have_same_contents(a, b)
   claim Snapshot.union_of(a) == Snapshot.union_of(b)
-
-  prove Snapshot.union_of(a).cutoff == Snapshot.union_of(b).cutoff
-  prove a.map(each => each.ceiling) == b.map(each => each.ceiling)
 
   hash_lists.ascending_order_is_unique(Snapshot.union_of(a).hashes, Snapshot.union_of(b).hashes)
 }

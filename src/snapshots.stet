@@ -218,14 +218,12 @@ pub fn Snapshot.trimmed(self, max_hashes: Int) -> Snapshot {
 
   var cutoff = @cutoff
   while @below(cutoff).size > max_hashes {
-    invariant falls_to(@cutoff, cutoff)
     invariant every higher: Cutoff {
       if falls_to(@cutoff, higher) { falls_to(cutoff, higher) or @below(higher).size > max_hashes }
     }
 
     prove cutoff > 1 by { prove @below(cutoff).has(@below(cutoff)[1]) }
     proof sampling.falls_further(keep_all, cutoff, cutoff * 3 / 4)
-    proof sampling.falls_further(@cutoff, cutoff, cutoff * 3 / 4)
     cutoff = sampling.lowered(cutoff)
   }
 
@@ -239,7 +237,6 @@ pub proof fn label_changes_no_trimming(a: Snapshot, b: Snapshot, max_hashes: Int
   (one, two) = (a.trimmed(max_hashes), b.trimmed(max_hashes))
   hash_lists.ascending_order_is_unique(one.hashes, b.below(one.cutoff))
   hash_lists.ascending_order_is_unique(two.hashes, a.below(two.cutoff))
-  hash_lists.ascending_order_is_unique(one.hashes, two.hashes)
 }
 
 // Its hashes that are below this cutoff.

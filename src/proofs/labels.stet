@@ -62,7 +62,6 @@ proof fn only_one_pick_is_right(campaigns: [Snapshot], earlier: [Pick], one: Pic
 
   (with_one, with_two) = (earlier + [one], earlier + [two])
   prove cutoff_of(campaigns, with_one) == cutoff_of(campaigns, with_two)
-  prove total_ceiling(campaigns, with_one) == total_ceiling(campaigns, with_two)
   hash_lists.same_sets_have_one_size(
     sampled_in(campaigns, with_one),
     sampled_in(campaigns, with_two),
