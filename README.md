@@ -96,7 +96,7 @@ and today: about 304188 (295003 to 313658)
 - A sketch takes the lower of its cutoff and the snapshot's, and holds the hashes of both that are below it. If they don't fit, its cutoff falls by a quarter as many times as it takes.
 - It stays exact only if both were exact and their different visitors fit. Otherwise it has no ceiling, even if the snapshot had one.
 - Taking in a snapshot again changes nothing, so a job can be retried. Nor does the order of snapshots and visits matter.
-- A roll-up answers just like one sketch of every visit, if its capacity is no larger than that of any sketch that was saved.
+- A roll-up answers just as if it had seen every visit itself, if its capacity is no larger than that of any sketch that counted them. Trimming a snapshot on the way can leave it rougher.
 - **One snapshot with a low cutoff leaves a sketch rougher, however much room it has.** A cutoff never rises again. A default sketch that takes in 20,000 visitors from a sketch of capacity 64 samples only one visitor in 315, of those that it had and of all that come later.
 - Trimming also lowers a cutoff by a quarter as many times as it takes. The copy keeps its ceiling, but isn't exact once its cutoff has fallen. One that already fits comes back equal.
 - **A careful forgery can't be detected.** A change to any one byte is always refused, but the checksum has no key, so anyone can write bytes that load.
@@ -243,41 +243,42 @@ Proved, of the code that callers run, with its table, queue and vector merges:
 | What holds | Where it's claimed |
 |-|-|
 | A sketch holds the hash of every visitor below its cutoff and no others, and so does its snapshot. Its cutoff is the first at which they all fit, going down by a quarter each time, from the lowest that it has taken in, if any. | src/sketches.stet, in the terms of src/samples.stet |
-| A sketch's count is marked exact just while its different visitors number no more than its capacity, and all that it took in was exact. | src/sketches.stet |
+| A sketch's count is marked exact until it has more different visitors than its capacity, or takes in a snapshot that isn't exact, and never after. | src/sketches.stet |
 | No two visitors share a hash. | src/sampling.stet |
 | A sketch's or a combination's count that's marked exact is the true one. | src/sketches.stet, proved.stet |
 | A sketch's answers depend only on its capacity, on who visited, and on the lowest cutoff that it took in. So a repeated visit or snapshot changes none, nor does their order, and `add_all` has the same effect as `add`. | proved.stet |
 | Adding visitors or taking in a snapshot never allocates or raises the cutoff. A table has at least two slots for each hash of its capacity, and fewer than four, or else just eight in all. | src/sketches.stet, src/hash_table.stet |
 | A combination has the lowest cutoff among its inputs. Below that, it holds exactly the union, intersection or difference of their hashes, in order and each once. Nobody is said to have missed a campaign that they saw. | src/snapshots.stet, proved.stet |
-| An exact estimate has no margin, and any other is marked unreliable just when it has fewer than 100 samples. | src/estimates.stet |
-| A sketch's or a combination's estimate is inside its range, up to a trillion samples and a trillion visitors before any cut. | src/estimates.stet, src/snapshots.stet |
+| An exact estimate has no margin. Any other is marked unreliable if it has fewer than 100 samples, and reliable otherwise. | src/estimates.stet |
+| A sketch's or a snapshot's estimate is between its own `low` and `high`, if its samples suggest no more than a trillion visitors. The true count may not be. | src/estimates.stet, src/snapshots.stet |
 | A snapshot or a combination has the ceiling that's given above, and it's never below the true count. | src/sketches.stet, src/snapshots.stet, proved.stet |
 | None of its figures is above that ceiling, and an estimate that was already within it isn't changed. No part of an exact audience is said to be larger than all of it. | src/snapshots.stet, proved.stet |
-| Each pick on a shortlist had the largest gain, as it's reported, among the campaigns not yet picked. It wasn't certain to add nobody, and was the earliest such of any that tied. None is there twice. Its `gain` and `reach` come from the right samples, cutoff and ceiling. | audience.stet, in the terms of src/shortlists.stet |
+| Each pick on a shortlist had the largest gain, as it's reported, among the campaigns not yet picked. A tie goes to the earliest. No campaign is picked twice, or while it's certain to add nobody. A pick's `gain` and `reach` come from the right samples, cutoff and ceiling. | audience.stet, in the terms of src/shortlists.stet |
 | No figure of a gain or a reach is above its ceiling, and neither ceiling is below the true count. A gain of 0 is marked unreliable. | audience.stet, proved.stet |
 | If a shortlist is shorter than was asked for, no campaign that it left out has a single new visitor. | proved.stet |
-| Saving writes the layout above, in either version, and just the bytes that are some snapshot's in that layout load. Any others are refused for the first reason that applies. | src/saving.stet |
+| Saving writes the layout above, in either version. Bytes in that layout load, unless their contents are impossible. Any others are refused, for the first reason that applies. | src/saving.stet |
 | What's saved loads as an equal snapshot, and bytes that load are just what saving it gives. With any one byte changed, they're refused. | proved.stet |
-| However visits are split among sketches, saving each, loading them and taking them into a new sketch that's no larger than any gives the answers of one that saw every visit. | proved.stet |
+| Split visits among sketches in any way, save and load each, and take them into a new sketch that's no larger than any of them. It answers as if it had seen every visit itself. This is for sketches that took nothing in, and snapshots that weren't trimmed. | proved.stet |
 | A trimmed snapshot has the first cutoff at which it fits, all of its hashes below that, and the same ceiling. | src/snapshots.stet |
-| A trimmed snapshot, or a sketch that has taken some in, is still a sample of all the visitors behind it, with no ceiling below their number. So the rules above hold of those too. | proved.stet |
-| A label is refused just if it's over 200 bytes, and each snapshot has the label that's given above. A label comes back from saving and loading byte for byte. | src/snapshots.stet, src/sketches.stet, proved.stet |
+| A trimmed snapshot, or a sketch that has taken some in, is still a sample of all the visitors behind it, with no ceiling below their number. So the rules on exact counts, combinations, ceilings and shortlists hold of those too. | proved.stet |
+| A label of up to 200 bytes is accepted, and a longer one is refused. Each snapshot has the label that's given above. A label comes back from saving and loading byte for byte. | src/snapshots.stet, src/sketches.stet, proved.stet |
 | A label changes no estimate and nothing on a shortlist. Nor does it change a combination, the rest of a trimmed copy, or the answers of a sketch that takes its snapshot in. | proved.stet, src/snapshots.stet |
-| Making a sketch, adding, estimating, taking a snapshot, labelling, combining, trimming, saving, loading, taking in and shortlisting all finish, and don't panic. | On each of those calls |
+| Making a sketch, adding, estimating, taking a snapshot, labelling, combining, trimming, saving, loading, taking in and shortlisting all finish, and don't panic. The exception is a capacity or a `max_hashes` below 1, which does panic. | On each of those calls |
 
 Where the proofs stop:
 - They assume that memory doesn't run out, and that Stet's own sort, heap, lists and CRC keep their claims.
-- They say nothing about chance. An estimate that isn't exact is proved to be its samples divided by the cutoff's share of all hashes (to 12 digits) and rounded, before any cut, and never to fall as samples are added at one cutoff.
+- The rules about true counts and real visitors hold of a loaded snapshot only if its bytes are the ones that were saved. Forged bytes can load with a false count or ceiling, even one that's marked exact.
+- They say nothing about chance, or how close an estimate is to the truth. One that isn't exact is only proved to follow its formula, before any cut to a ceiling: its samples, divided by the share of all hashes that are below the cutoff (to 12 digits), and rounded.
 - They're about the source, and not the vector instructions that it's compiled to.
 
 Only tested:
 - The hash samples visitors evenly, and estimates are unbiased before any cut.
 - Ranges hold the true count about 95% of the time or more, on a shortlist and after trimming or taking in too. No claim says how wide a range is.
-- A pick's estimates, and any of over a trillion visitors, are inside their ranges.
+- A pick's estimates, and any of over a trillion visitors, are between their own `low` and `high`.
 - A default sketch's table takes exactly 64 KB, and the rest of a sketch under 700 bytes.
 - A snapshot takes at most 16 bytes for each of its hashes, and 1 KB more, however it was made.
 - Loading takes no more memory than its bytes.
-- Bytes that another tool wrote from this page load, and their visitors still have the same hashes.
+- The hash is the one on this page, so a visitor in bytes that were saved earlier, or by another tool, is recognized when seen again.
 - An estimate or a refusal prints as shown above. test/readme.sh runs the nightly save and the roll-up from this page, and checks that a misnamed day stops it.
 
 Tests also compare sketches, merges, ceilings, trimming, roll-ups and shortlists with slow, plain versions. Two scripts run real vector instructions, with and without AVX-512. test/vectors.sh compares sketches of odd hashes with plain sets, and slow/report.sh checks every answer in the monthly report against a recorded digest.
