@@ -10,12 +10,17 @@ table Market | campaigns: Size | visits: Size | capacity: Capacity | picks: Size
   sampled    | 1000            | 100_000      | 65_536             | 1000        | 50_000_000
   many       | 30_000          | 4000         | 4096               | 30_000      | 3_000_000
   mixed      | 1000            | 65_580       | 65_536             | 50          | 50_000_000
+  led        | 1000            | 250_000      | 262_144            | 50          | 50_000_000
 }
 
 fn count_visits(market: Market, campaign: Int) -> Snapshot {
+  // These win clearly, so the others only turn out to be equal when few picks are left.
+  is_leader = market is :led and campaign < 20
+
   var sketch = Sketch.new(market.capacity)
   for visit in 0..market.visits {
-    sketch.add(hash_of(u64(1_000_000 * campaign + visit)) % market.pool)
+    person = hash_of(u64(1_000_000 * campaign + visit))
+    sketch.add(if is_leader { person } else { person % market.pool })
   }
 
   sketch.snapshot()

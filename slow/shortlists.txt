@@ -21,3 +21,7 @@ mixed 1: 397 adds about 65973 (65349 to 66604), for about 65973 (65349 to 66266)
 mixed 2: 437 adds about 65875 (65251 to 66505), for about 131848 (130696 to 132261)
 mixed 3: 607 adds about 65707 (65084 to 66336), for about 197555 (195895 to 198059)
 mixed 50: 993 adds about 61700 (61096 to 62310), for about 3188599 (3168082 to 3190621)
+led 1: 0 adds exactly 250000, for exactly 250000
+led 2: 1 adds exactly 250000, for exactly 500000
+led 3: 2 adds exactly 250000, for exactly 750000
+led 50: 965 adds exactly 216134, for exactly 11973707

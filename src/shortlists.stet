@@ -1,6 +1,7 @@
 // Chooses campaigns one at a time, by the most new visitors.
 import ./ceilings { Ceiling }
 import ./estimates { Estimate, Luck }
+import ./hash_index { HashIndex }
 import ./hash_lists
 import ./hash_table { HashTable }
 import ./sampling { Cutoff, keep_all }
@@ -147,9 +148,34 @@ fn Measure.score(self) -> F64 {
   if @ceiling == 0 { passed_over } else { @estimate().visitors }
 }
 
-// The union of the picks so far. It's a table and not a Snapshot, so that the time to measure a
-// campaign against it doesn't grow with each pick.
-type Reached { hashes: HashTable, cutoff: Cutoff, total_ceiling: Ceiling? }
+// The picks' hashes. A table is quick to make, but measuring a campaign looks up each of its hashes
+// there. An index of all the campaigns is slow to make, but then it always knows every gain.
+type Hashes = in_table(HashTable) | in_index(HashIndex)
+
+spec fn Hashes.held(self) -> SpecSet<u64> {
+  match self {
+    :in_table(hashes) => hashes.held()
+    :in_index(index) => SpecSet.of(index.crossed_off)
+  }
+}
+
+fn Hashes.size(self) -> Size {
+  match self {
+    :in_table(hashes) => hashes.size
+    :in_index(index) => index.crossed_off.size
+  }
+}
+
+// An index of the campaigns' hashes below the cutoff, with the reached ones crossed off.
+fn indexed(campaigns: [Snapshot], cutoff: Cutoff, reached: [u64]) -> HashIndex {
+  var index = HashIndex.new(campaigns.map(campaign => campaign.below(cutoff)))
+  index.cross_off(reached)
+  index
+}
+
+// The union of the picks so far. It isn't a Snapshot, so that the time to measure a campaign
+// against it doesn't grow with each pick.
+type Reached { hashes: Hashes, cutoff: Cutoff, total_ceiling: Ceiling? }
 
 spec fn Reached.is_union_of(self, campaigns: [Snapshot], picks: [Pick]) -> Bool {
   @cutoff == cutoff_of(campaigns, picks)
@@ -179,37 +205,84 @@ fn Reached.most_gain_from(self, campaign: Snapshot) -> Measure {
   Measure.new(hashes.size, cutoff, campaign.ceiling)
 }
 
-simd fn Reached.gain_from(self, campaign: Snapshot) -> Measure {
-  claim result.samples == @new_samples_in(campaign)
-    and identical(result.score(), @score_of(campaign))
-  claim result == Measure.new(result.samples, min(@cutoff, campaign.cutoff), campaign.ceiling)
+simd fn Reached.gain_from(self, campaigns: [Snapshot], at: Size) -> Measure {
+  proved require at < campaigns.size
 
+  spec offered = campaigns[at]
+  claim result.samples == @new_samples_in(offered) and identical(result.score(), @score_of(offered))
+  claim result == Measure.new(result.samples, min(@cutoff, offered.cutoff), offered.ceiling)
+
+  campaign = campaigns[at]
   cutoff = min(@cutoff, campaign.cutoff)
-  hashes = campaign.below(cutoff)
-  Measure.new(hashes.count(hash => not @hashes.has(hash)), cutoff, campaign.ceiling)
+  samples = match @hashes {
+    :in_table(hashes) => campaign.below(cutoff).count(hash => not hashes.has(hash))
+    :in_index(index) => index.left[at]
+  }
+
+  Measure.new(samples, cutoff, campaign.ceiling)
 }
 
-fn Reached.add(edit self, campaign: Snapshot) {
-  claim @cutoff == min(old @cutoff, campaign.cutoff)
-  claim @total_ceiling == ceilings.sum(old @total_ceiling, campaign.ceiling)
+fn Reached.add(edit self, campaigns: [Snapshot], at: Size) {
+  proved require at < campaigns.size
+
+  spec offered = campaigns[at]
+  claim @cutoff == min(old @cutoff, offered.cutoff)
+  claim @total_ceiling == ceilings.sum(old @total_ceiling, offered.ceiling)
   claim if every hash: u64 {
     if (old @hashes).held().has(hash) { hash < old @cutoff }
   } {
     every hash: u64 {
       @hashes.held().has(hash)
-        == (hash < @cutoff and ((old @hashes).held().has(hash) or campaign.hashes.has(hash)))
+        == (hash < @cutoff and ((old @hashes).held().has(hash) or offered.hashes.has(hash)))
     }
   }
 
+  campaign = campaigns[at]
   if campaign.cutoff < @cutoff {
     @cutoff = campaign.cutoff
-    @hashes.keep_below(@cutoff)
+    match edit @hashes {
+      :in_table(hashes) => hashes.keep_below(@cutoff)
+      :in_index(index) => index = indexed(campaigns, @cutoff, index.crossed_off)
+    }
   }
 
   @total_ceiling = ceilings.sum(@total_ceiling, campaign.ceiling)
-  hashes = campaign.below(@cutoff)
-  @hashes.reserve(hashes.size)
-  if @hashes.add_while_room(hashes) < hashes.size { panic("room was reserved") }
+  added = campaign.below(@cutoff)
+  match edit @hashes {
+    :in_table(hashes) => {
+      hashes.reserve(added.size)
+      if hashes.add_while_room(added) < added.size { panic("room was reserved") }
+    }
+    :in_index(index) => index.cross_off(added)
+  }
+}
+
+// Decides when an index is made, which changes no answer. Its unit is a lookup in a small table.
+type Effort {
+  offered: F64,       // One for each hash that's offered, and is below the cutoff.
+  wasted: F64 = 0.0,  // What was spent on leaders that then fell behind.
+}
+
+// What it costs to index a hash, and to look one up in a table that's too large for the cache.
+const index_cost = 6.0
+const large_table_cost = 3.0
+const large_table_size = 1 << 20
+
+fn Effort.waste(edit self, lookups: Size, table_size: Size) {
+  @wasted += F64(lookups) * if table_size < large_table_size { 1.0 } else { large_table_cost }
+}
+
+// An index is made once as much has been wasted as it costs. It's made after just a third of that,
+// if the picks that are left would waste its cost at the same rate.
+fn Effort.is_worth_an_index(self, picks_made: Int, picks_left: Int) -> Bool {
+  cost = index_cost * @offered
+  @wasted > cost or (@wasted > cost / 3.0 and @wasted * F64(picks_left) > cost * F64(picks_made))
+}
+
+fn hashes_below(campaigns: [Snapshot], cutoff: Cutoff) -> F64 {
+  var total = 0.0
+  for campaign in campaigns { total += F64(campaign.below(cutoff).size) }
+  total
 }
 
 // A campaign that hasn't been picked, and a score that its own can't be above.
@@ -243,8 +316,8 @@ pub fn choose(campaigns: [Snapshot], count: Size) -> List<Pick> {
     every at in 0..campaigns.size { not can_be_picked(campaigns, result, at) }
   }
 
-  var reached = Reached { hashes: HashTable.new(0), cutoff: keep_all, total_ceiling: 0 }
-  var picks = List<Pick>()
+  var reached = Reached { hashes: :in_table(HashTable.new(0)), cutoff: keep_all, total_ceiling: 0 }
+  var picks = List<Pick>(), effort = Effort { offered: hashes_below(campaigns, keep_all) }
   var queue = ranked(campaigns, List.filled_by(campaigns.size, at => Size(at)), reached)
   while picks.size < count {
     invariant picks.size <= count and reached.is_union_of(campaigns, picks)
@@ -265,21 +338,30 @@ pub fn choose(campaigns: [Snapshot], count: Size) -> List<Pick> {
 
     // While the cutoff stays put, a gain can only shrink. So if the leader's is as large as it was
     // ranked, it's the largest, and the others don't have to be measured.
-    gain = reached.gain_from(campaigns[best.campaign])
+    gain = reached.gain_from(campaigns, best.campaign)
     measured = Candidate { ..best, score: gain.score() }
     if measured.score < best.score {
       proof bounds_can_be_ranked(others + [measured], campaigns, reached)
       queue.push(measured, is_ahead)
       proof pop_keeps_others(queue.items(), others, measured)
       proof one_less_is_stale(waiting, others, queue.items(), best, measured, campaigns, reached)
+
+      // Among equal campaigns, each pick leaves most of the others to be measured again.
+      if reached.hashes is :in_table(hashes) {
+        effort.waste(campaigns[best.campaign].below(reached.cutoff).size, hashes.size)
+        if effort.is_worth_an_index(picks.size, min(count, campaigns.size) - picks.size) {
+          reached.hashes = :in_index(indexed(campaigns, reached.cutoff, hashes.list()))
+        }
+      }
+
       continue
     }
 
     proof leader_is_best(waiting, campaigns, picks, reached, best)
     spec before = reached
     cutoff_before = reached.cutoff
-    reached.add(campaigns[best.campaign])
-    reach = Measure.new(reached.hashes.size, reached.cutoff, reached.total_ceiling)
+    reached.add(campaigns, best.campaign)
+    reach = Measure.new(reached.hashes.size(), reached.cutoff, reached.total_ceiling)
     luck = luck_of_pick(picks.size, campaigns.size)
     pick = Pick {
       campaign: best.campaign,
@@ -294,6 +376,7 @@ pub fn choose(campaigns: [Snapshot], count: Size) -> List<Pick> {
     // At a lower cutoff each sample stands for more visitors, so any gain may have grown.
     if reached.cutoff < cutoff_before {
       queue = ranked(campaigns, queue.unordered().map(candidate => candidate.campaign), reached)
+      effort.offered = hashes_below(campaigns, reached.cutoff)
     }
 
     proof if reached.cutoff == cutoff_before {

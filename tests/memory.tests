@@ -1,4 +1,4 @@
-import audience { Sketch, Snapshot }
+import audience { Sketch, Snapshot, shortlist }
 import random
 import tasks
 import ./campaigns { seen_by }
@@ -12,6 +12,23 @@ test "unions of a month's overlapping days can be kept in little memory" {
   })
 
   expect sizes == List.filled(40, 1029)
+}
+
+// They have 2.4 MB of hashes.
+fn equal_campaigns() -> List<Snapshot> {
+  var rng = random.new(1)
+  List.filled_by(300, _ => {
+    var sketch = Sketch.new()
+    for _ in 0..1000 { sketch.add(u64(rng.below(200_000))) }
+    sketch.snapshot()
+  })
+}
+
+test "a few picks take little memory, and many take it in proportion to the hashes offered" {
+  (count, memory) = each((1, 200_000), (3, 400_000), (300, 6_000_000))
+  offered = equal_campaigns()
+  picks = tasks.isolated(limits: tasks.Limits { memory }, () => shortlist(offered, count))
+  expect picks.size == count
 }
 
 type Source =

@@ -1,4 +1,4 @@
-import audience { Estimate, Pick, Snapshot, shortlist }
+import audience { Estimate, Pick, Sketch, Snapshot, shortlist }
 import random
 import ../src/estimates { Luck }
 import ./campaigns { Campaign, flyer, seen_by, wide }
@@ -158,4 +158,20 @@ test "it agrees on many overlapping campaigns with different cutoffs" (seed: Int
   }
 
   expect shortlist(offered, 20) == plain_shortlist(offered, 20)
+}
+
+// Equal campaigns make a shortlist change from its table to an index, after a few picks. A smaller
+// sketch that's picked after that lowers the cutoff.
+test "it agrees on equal campaigns, with twins, ties and late falls of the cutoff" (seed: Int) {
+  var rng = random.new(seed), offered = List<Snapshot>()
+  (pool, capacity) = (100 << rng.below(4), [60, 60, 40][rng.below(3)])
+  for _ in 0..24 {
+    is_small = rng.chance(0.2)
+    var sketch = Sketch.new(if is_small { rng.between(1, 30) } else { capacity })
+    for _ in 0..if is_small { 30 } else { 60 } { sketch.add(u64(rng.below(pool))) }
+    offered.grow_by(rng.between(1, 2), sketch.snapshot())
+  }
+
+  count = rng.between(15, 50)
+  expect shortlist(offered, count) == plain_shortlist(offered, count)
 }

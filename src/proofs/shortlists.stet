@@ -139,7 +139,7 @@ proof fn adds_pick(
   }
 
   require pick.gain.samples == before.new_samples_in(campaign),
-    pick.reach.samples == after.hashes.size
+    pick.reach.samples == after.hashes.size()
 
   spec gain = Measure.new(pick.gain.samples, after.cutoff, campaign.ceiling)
   spec reach = Measure.new(pick.reach.samples, after.cutoff, after.total_ceiling)
