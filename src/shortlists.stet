@@ -160,6 +160,9 @@ spec fn Hashes.held(self) -> SpecSet<u64> {
 }
 
 fn Hashes.size(self) -> Size {
+  claim result == @held().size()
+
+  proof if self is :in_index(index) { hash_lists.list_has_sets_size(index.crossed_off, @held()) }
   match self {
     :in_table(hashes) => hashes.size
     :in_index(index) => index.crossed_off.size
@@ -168,8 +171,15 @@ fn Hashes.size(self) -> Size {
 
 // An index of the campaigns' hashes below the cutoff, with the reached ones crossed off.
 fn indexed(campaigns: [Snapshot], cutoff: Cutoff, reached: [u64]) -> HashIndex {
+  claim is_index_of(result, campaigns, cutoff)
+  claim every hash: u64 {
+    result.crossed_off.has(hash)
+      == (reached.has(hash) and hash < cutoff and is_offered(campaigns, hash))
+  }
+
   var index = HashIndex.new(campaigns.map(campaign => campaign.below(cutoff)))
   index.cross_off(reached)
+  proof lists_whats_offered(index, campaigns, cutoff)
   index
 }
 
@@ -183,6 +193,13 @@ spec fn Reached.is_union_of(self, campaigns: [Snapshot], picks: [Pick]) -> Bool 
     and every hash: u64 {
       @hashes.held().has(hash) == (hash < @cutoff and hashes_in(campaigns, picks).has(hash))
     }
+}
+
+// It holds only hashes of these campaigns, and any index is of them.
+spec fn Reached.is_among(self, campaigns: [Snapshot]) -> Bool {
+  every hash: u64 {
+    if @hashes.held().has(hash) { hash < @cutoff and is_offered(campaigns, hash) }
+  } and if @hashes is :in_index(index) { is_index_of(index, campaigns, @cutoff) }
 }
 
 spec fn Reached.new_samples_in(self, campaign: Snapshot) -> Size {
@@ -206,7 +223,7 @@ fn Reached.most_gain_from(self, campaign: Snapshot) -> Measure {
 }
 
 simd fn Reached.gain_from(self, campaigns: [Snapshot], at: Size) -> Measure {
-  proved require at < campaigns.size
+  proved require at < campaigns.size and @is_among(campaigns)
 
   spec offered = campaigns[at]
   claim result.samples == @new_samples_in(offered) and identical(result.score(), @score_of(offered))
@@ -216,25 +233,25 @@ simd fn Reached.gain_from(self, campaigns: [Snapshot], at: Size) -> Measure {
   cutoff = min(@cutoff, campaign.cutoff)
   samples = match @hashes {
     :in_table(hashes) => campaign.below(cutoff).count(hash => not hashes.has(hash))
-    :in_index(index) => index.left[at]
+    :in_index(index) => {
+      proof index_knows_gain(index, campaigns, self, at)
+      Size(index.left[at])
+    }
   }
 
   Measure.new(samples, cutoff, campaign.ceiling)
 }
 
 fn Reached.add(edit self, campaigns: [Snapshot], at: Size) {
-  proved require at < campaigns.size
+  proved require at < campaigns.size and @is_among(campaigns)
 
   spec offered = campaigns[at]
   claim @cutoff == min(old @cutoff, offered.cutoff)
   claim @total_ceiling == ceilings.sum(old @total_ceiling, offered.ceiling)
-  claim if every hash: u64 {
-    if (old @hashes).held().has(hash) { hash < old @cutoff }
-  } {
-    every hash: u64 {
-      @hashes.held().has(hash)
-        == (hash < @cutoff and ((old @hashes).held().has(hash) or offered.hashes.has(hash)))
-    }
+  claim @is_among(campaigns)
+  claim every hash: u64 {
+    @hashes.held().has(hash)
+      == (hash < @cutoff and ((old @hashes).held().has(hash) or offered.hashes.has(hash)))
   }
 
   campaign = campaigns[at]
@@ -321,6 +338,7 @@ pub fn choose(campaigns: [Snapshot], count: Size) -> List<Pick> {
   var queue = ranked(campaigns, List.filled_by(campaigns.size, at => Size(at)), reached)
   while picks.size < count {
     invariant picks.size <= count and reached.is_union_of(campaigns, picks)
+    invariant reached.is_among(campaigns)
     invariant is_ranked(queue.items(), campaigns, reached)
       and has_the_rest(queue.items(), campaigns, picks)
     invariant every n, pick in picks { is_best(campaigns, picks[..n], pick.campaign) }
@@ -350,7 +368,9 @@ pub fn choose(campaigns: [Snapshot], count: Size) -> List<Pick> {
       if reached.hashes is :in_table(hashes) {
         effort.waste(campaigns[best.campaign].below(reached.cutoff).size, hashes.size)
         if effort.is_worth_an_index(picks.size, min(count, campaigns.size) - picks.size) {
+          spec unindexed = reached
           reached.hashes = :in_index(indexed(campaigns, reached.cutoff, hashes.list()))
+          proof index_changes_no_gain(queue.items(), campaigns, unindexed, reached)
         }
       }
 

@@ -176,6 +176,52 @@ proof fn gains_only_shrink(
   }
 }
 
+spec fn is_offered(campaigns: [Snapshot], hash: u64) -> Bool {
+  any campaign in campaigns { campaign.hashes.has(hash) }
+}
+
+// It lists each campaign's hashes that are below the cutoff.
+spec fn is_index_of(index: HashIndex, campaigns: [Snapshot], cutoff: Cutoff) -> Bool {
+  index.lists.size == campaigns.size
+    and every at, campaign in campaigns { index.lists[at] == campaign.below(cutoff) }
+}
+
+proof fn lists_whats_offered(index: HashIndex, campaigns: [Snapshot], cutoff: Cutoff) {
+  require is_index_of(index, campaigns, cutoff)
+  claim every hash: u64 {
+    index.is_listed(hash) == (hash < cutoff and is_offered(campaigns, hash))
+  }
+}
+
+proof fn index_knows_gain(index: HashIndex, campaigns: [Snapshot], reached: Reached, at: Size) {
+  require is_index_of(index, campaigns, reached.cutoff), at < campaigns.size
+  require every hash: u64 {
+    reached.hashes.held().has(hash) == index.crossed_off.has(hash)
+  }
+
+  claim index.left[at] == reached.new_samples_in(campaigns[at])
+}
+
+proof fn index_changes_no_gain(
+  queue: [Candidate],
+  campaigns: [Snapshot],
+  before: Reached,
+  after: Reached,
+) {
+  require after.cutoff == before.cutoff, is_ranked(queue, campaigns, before)
+  require every hash: u64 {
+    after.hashes.held().has(hash) == before.hashes.held().has(hash)
+  }
+
+  claim is_ranked(queue, campaigns, after)
+  claim queue.count(each => each.is_stale(campaigns, after))
+    == queue.count(each => each.is_stale(campaigns, before))
+
+  prove every campaign in campaigns {
+    after.new_samples_in(campaign) == before.new_samples_in(campaign)
+  }
+}
+
 pub proof fn gain_of_zero_is_unreliable(campaigns: [Snapshot], earlier: [Pick], pick: Pick) {
   require is_best(campaigns, earlier, pick.campaign), has_right_figures(campaigns, earlier, pick)
   claim if pick.gain.visitors == 0.0 { pick.gain.quality is :unreliable }
