@@ -55,5 +55,14 @@ pub fn shortlist(campaigns: [Snapshot], count: Size) -> List<Pick> {
     shortlists.gain_of_zero_is_unreliable(campaigns, result[..n], pick)
   }
 
+  // The reach only falls after a pick that lowers the cutoff.
+  claim every n in 1..result.size {
+    if campaigns[result[n].campaign].cutoff >= shortlists.cutoff_of(campaigns, result[..n]) {
+      result[n].reach.visitors >= result[n - 1].reach.visitors
+    }
+  } by {
+    shortlists.reach_grows(campaigns, result[..n - 1], result[n - 1], result[n])
+  }
+
   shortlists.choose(campaigns, count)
 }

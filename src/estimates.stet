@@ -87,6 +87,12 @@ pub fn cut(figure: F64, ceiling: Ceiling?) -> F64 {
   if ceiling is some(most) and figure > F64(most) { F64(most) } else { figure }
 }
 
+pub proof fn cut_keeps_order(fewer: F64, lower: Ceiling?, more: F64, higher: Ceiling?) {
+  require fewer <= more
+  require if higher is some(high) { lower is some(low) and low <= high }
+  claim cut(fewer, lower) <= cut(more, higher)
+}
+
 pub spec fn Estimate.is_within(self, ceiling: Ceiling?) -> Bool {
   most = ceiling else return true
   not (@visitors > F64(most) or @low > F64(most) or @high > F64(most))

@@ -131,6 +131,45 @@ test "a pick with a gain of 0 lowers the cutoff, and then a covered campaign isn
   expect picks.map(pick => pick.reach.quality) == [:exact, :unreliable, :unreliable]
 }
 
+fn month_and_campaign() -> List<Snapshot> {
+  days = List.filled_by(30, day => seen_by(10_000 * day, 10_000 * day + 15_000))
+  [Snapshot.union_of(days), seen_by(100_000, 315_000)]
+}
+
+test "a pick with a reliable gain can lower the cutoff, and so the reach" {
+  offered = month_and_campaign()
+  picks = shortlist(offered, 2)
+  expect picks.map(pick => pick.campaign) == [0, 1] and offered[1].cutoff < offered[0].cutoff
+  expect "{picks[0].reach}" == "about 303504 (301251 to 305449)"
+  expect "{picks[1].gain}" == "about 8811 (7318 to 10601)"
+  expect "{picks[1].reach}" == "about 301774 (293857 to 309904)"
+}
+
+test "at one cutoff, the reach never falls, and the gains add up to it unless one is cut" (
+  all: [Campaign],
+  steps: [Step],
+) {
+  campaigns = made_from(all, steps).last_items(8).map(made => made.snapshot)
+  roughest = campaigns.min_by(campaign => campaign.cutoff) else return
+  nobody = roughest.difference(roughest)
+  offered = campaigns.map(campaign => campaign.difference(nobody))
+  expect offered.map(campaign => campaign.ceiling) == campaigns.map(campaign => campaign.ceiling)
+
+  var reach = 0.0, gains = 0.0, may_be_cut = false
+  for n, pick in shortlist(offered, 8) {
+    expect pick.reach.visitors >= reach
+    reach = pick.reach.visitors
+    gains += pick.gain.visitors
+    ceiling = offered[pick.campaign].ceiling
+    may_be_cut = may_be_cut or (ceiling is some(most) and pick.gain.visitors == F64(most))
+
+    // Each figure is rounded to a whole number, and to a float.
+    if not may_be_cut {
+      expect (gains - reach).abs() <= F64(n + 2) / 2.0 + reach * 1e-14
+    }
+  }
+}
+
 test "a shortlist that stops early has reached everyone" (all: [Campaign], steps: [Step]) {
   offered = made_from(all, steps).last_items(8)
   picks = shortlist(offered.map(made => made.snapshot), 9)
