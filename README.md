@@ -129,9 +129,50 @@ An `Estimate` has `visitors`, a 95% range from `low` to `high`, the number of `s
 - About one range in 20 misses the true count. In the demo, the video's does, narrowly. For an audience near a size at which the cutoff falls, a range holds as seldom as 94% of the time.
 - Among many campaigns with nearly equal gains, a shortlist picks the one that was overestimated most, so its figures lean high. A pick's ranges allow for that, and so they widen with the number of campaigns offered. Among 1,000, a gain's is about twice as wide as a difference's. In the monthly report below, the `low` of the reach is 7% under its estimate after 3 picks of 1,000, and 13% after 50. These ranges are safe and not narrow, so they're wider than they need be when the winners are clear.
 - Picking one at a time may miss the best set.
-- **A gain of 0 means "can't tell", and isn't advice to buy.** A pick with a low cutoff, from a huge campaign or a small sketch, can leave another campaign with no sample to add. That one is still listed, as "about 0 (0 to 1000, unreliable)", whether all of its visitors are new or none are. It counts like any other pick, so it can lower the cutoff, and then the reach is rougher and may even fall.
+- **A gain of 0 means "can't tell", and isn't advice to buy.** A pick with a low cutoff, from a huge campaign or a small sketch, can leave another campaign with no sample to add. That one is still listed, as "about 0 (0 to 1000, unreliable)", whether all of its visitors are new or none are. It counts like any other pick, so it can lower the cutoff.
+- **Any pick that lowers the cutoff can lower the reach,** even if its gain is reliable. "When the reach falls", below, says why, and how to avoid it.
 - A union isn't trimmed unless you ask. It keeps the lowest cutoff among its inputs, so it can hold as many hashes as they do together.
 - The hash has no key, since the agency assigns the visitor numbers, and it can be undone. So a sketch doesn't hide who its sampled visitors are. Don't let visitors choose their own numbers: just 4,097 chosen ones make a default sketch report 18 quintillion visitors as reliable, and others make `add` 30 times slower.
+
+## When the reach falls
+A pick lowers the cutoff if its `snapshot.cutoff` is below those of all the earlier picks. The whole reach is then estimated afresh, from fewer of their samples. So it's rougher, it may fall, and the gains needn't add up to it. The report isn't broken: go by the latest reach, and don't add up the gains.
+
+To avoid it, bring all the campaigns to the lowest of their cutoffs first, by taking an empty audience from each. Giving their sketches the same capacity isn't enough.
+
+```stet file=one_cutoff.stet
+import agency/audience { Sketch, Snapshot }
+
+fn at_one_cutoff(campaigns: [Snapshot]) -> List<Snapshot> {
+  roughest = campaigns.min_by(campaign => campaign.cutoff) else return []
+  nobody = roughest.difference(roughest)
+  campaigns.map(campaign => campaign.difference(nobody))
+}
+
+fn seen_by(first: Int, count: Int) -> Snapshot {
+  var sketch = Sketch.new()
+  for visitor in first..first + count { sketch.add(u64(visitor)) }
+  sketch.snapshot()
+}
+
+fn main() {
+  month = Snapshot.union_of(List.filled_by(30, day => seen_by(10_000 * day, 15_000)))
+  campaigns = [month, seen_by(100_000, 215_000)]
+  for pick in audience.shortlist(campaigns, 2) {
+    Console.print("as they are: adds {pick.gain}, to reach {pick.reach}")
+  }
+
+  for pick in audience.shortlist(at_one_cutoff(campaigns), 2) {
+    Console.print("at one cutoff: adds {pick.gain}, to reach {pick.reach}")
+  }
+}
+```
+```text file=one_cutoff.txt
+as they are: adds about 303504 (301251 to 305775), to reach about 303504 (301251 to 305449)
+as they are: adds about 8811 (7318 to 10601), to reach about 301774 (293857 to 309904)
+at one cutoff: adds about 292963 (283877 to 302339), to reach about 292963 (283877 to 300975)
+at one cutoff: adds about 8811 (7318 to 10601), to reach about 301774 (293857 to 309904)
+```
+The reach then never falls, and the gains add up to it, apart from rounding and any cut to a ceiling. The price is that every campaign is sampled as thinly as the roughest, even an exact one, so the picks may differ. If all the sketches are large enough to stay exact, there's no need for this.
 
 ## Ceilings
 An audience may have a ceiling: the most visitors that it can have, for certain. Its estimate is worked out from its samples, and then `visitors`, `low` and `high` are each cut down to the ceiling. Its `samples` and `quality` stay as they are. So a newsletter with exactly 1,000 readers overlaps a large video by "about 1000 (930 to 1000)", though its samples suggest 1,062.
@@ -255,6 +296,7 @@ Proved, of the code that callers run, with its table, queue and vector merges:
 | None of its figures is above that ceiling, and an estimate that was already within it isn't changed. No part of an exact audience is said to be larger than all of it. | src/snapshots.stet, proved.stet |
 | Each pick on a shortlist had the largest gain, as it's reported, among the campaigns not yet picked. A tie goes to the earliest. No campaign is picked twice, or while it's certain to add nobody. A pick's `gain` and `reach` come from the right samples, cutoff and ceiling. | audience.stet, in the terms of src/shortlists.stet |
 | No figure of a gain or a reach is above its ceiling, and neither ceiling is below the true count. A gain of 0 is marked unreliable. | audience.stet, proved.stet |
+| The estimate of a shortlist's reach only falls at a pick that lowers the cutoff. | audience.stet |
 | If a shortlist is shorter than was asked for, no campaign that it left out has a single new visitor. | proved.stet |
 | Saving writes the layout above, in either version. Bytes in that layout load, unless their contents are impossible. Any others are refused, for the first reason that applies. | src/saving.stet |
 | What's saved loads as an equal snapshot, and bytes that load are just what saving it gives. With any one byte changed, they're refused. | proved.stet |
@@ -275,10 +317,11 @@ Only tested:
 - The hash samples visitors evenly, and estimates are unbiased before any cut.
 - Ranges hold the true count about 95% of the time or more, on a shortlist and after trimming or taking in too. No claim says how wide a range is.
 - A pick's estimates, and any of over a trillion visitors, are between their own `low` and `high`.
+- At one cutoff, a shortlist's gains add up to its reach, apart from rounding and cuts.
 - A default sketch's table takes exactly 64 KB, and the rest of a sketch under 700 bytes.
 - A snapshot takes at most 16 bytes for each of its hashes, and 1 KB more, however it was made.
 - Loading takes no more memory than its bytes.
 - The hash is the one on this page, so a visitor in bytes that were saved earlier, or by another tool, is recognized when seen again.
-- An estimate or a refusal prints as shown above. test/readme.sh runs the nightly save and the roll-up from this page, and checks that a misnamed day stops it.
+- An estimate or a refusal prints as shown above. test/readme.sh runs the nightly save, the roll-up and one_cutoff.stet from this page, and checks that a misnamed day stops the roll-up.
 
 Tests also compare sketches, merges, ceilings, trimming, roll-ups and shortlists with slow, plain versions. Two scripts run real vector instructions, with and without AVX-512. test/vectors.sh compares sketches of odd hashes with plain sets, and slow/report.sh checks every answer in the monthly report against a recorded digest.

@@ -1,12 +1,12 @@
 #!/bin/sh
-# Runs README.md's nightly save and its roll-up, as separate programs of a user's own project.
+# Runs README.md's examples, as separate programs of a user's own project.
 set -e
 package=$(pwd)
 project=$(mktemp -d)
 trap 'rm -rf "$project"' EXIT
 cd "$project"
 
-for file in nightly.stet roll_up.stet roll_up.txt; do
+for file in nightly.stet roll_up.stet roll_up.txt one_cutoff.stet one_cutoff.txt; do
   sed -n "/^\`\`\`.* file=$file\$/,/^\`\`\`\$/p" "$package/README.md" | sed '1d;$d' > "$file"
 done
 
@@ -26,3 +26,7 @@ cat logged.txt
 test "$status" = 1
 test ! -s printed.txt
 grep -q 'day 7 has the wrong label: "video day 8"$' logged.txt
+
+stet build one_cutoff.stet --dev -o one_cutoff
+./one_cutoff > printed.txt
+diff one_cutoff.txt printed.txt
