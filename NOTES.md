@@ -20,6 +20,7 @@ None.
 14. A label comes back from saving and loading just as I gave it.
 15. A label never changes an estimate or a shortlist.
 16. All of these hold for loaded, trimmed and labelled snapshots, and for a sketch that has taken some in, whose visitors count as its own.
+17. A shortlist of the sizes in README.md takes seconds, however alike its campaigns are. How it's worked out changes no pick, figure or tie, nor where it stops.
 
 ## Other rules
 - When a new hash doesn't fit, the cutoff falls by a quarter, as many times as it takes. So a sketch that isn't exact usually holds from three quarters of its capacity to all of it.

@@ -246,7 +246,7 @@ These contents are impossible:
 - In version 2, an m of 0 or over 200, or a label that isn't valid UTF-8
 
 ## Speed
-These are for default sketches, on one core of a shared AMD EPYC, where times drift by about 20%.
+Except where it says otherwise, these are for default sketches, on one core of a shared AMD EPYC, where times drift by about 20%.
 
 bench/report.stet makes an agency's monthly report on 1,000 campaigns. Its sketches and snapshots take about 90 MB.
 
@@ -276,10 +276,21 @@ bench/main.stet times single calls, and bench/odd.stet tiny and unusual inputs.
 | A union, an intersection or a difference of two full samples | 2 µs | 8 µs |
 | A shortlist of 50 from 1,000 large campaigns | 18 ms | 23 ms |
 
+bench/shortlists.stet ranks equal campaigns, which are the hardest to tell apart. These times are on one core of a shared Intel Xeon, where they drift by up to a half. The peak memory includes the snapshots.
+
+| Campaigns | Visits in each | Capacity | Picks asked for | AVX-512 | AVX2 | The snapshots | Peak memory |
+|-|-|-|-|-|-|-|-|
+| 1,000 | 60,000 | 65,536 | 1,000 | 6 s | 6 s | 0.5 GB | 1.4 GB |
+| 1,000 | 250,000 | 262,144 | 50 | 11 s | 13 s | 2.0 GB | 4.7 GB |
+| 1,000 | 100,000 | 65,536 | 1,000 | 4 s | 5 s | 0.5 GB | 1.3 GB |
+| 30,000 | 4,000 | 4,096 | 30,000 | 6 s | 7 s | 1.0 GB | 2.3 GB |
+
+A shortlist starts by measuring only the campaigns that may be leading, and keeps only the hashes that it has reached. One pick from the first row takes about a millisecond. If it has to measure the same campaigns again and again, it indexes all of their hashes. That takes about 11 bytes for each hash that is offered, and 8 to 16 for each that is reached. When a pick lowers the cutoff, the index is made again, and for a moment there are two.
+
 Up to 63 hashes wait in a queue before they go into a sketch's table. That changes no answer, but `sketch.estimate()` has to look through them, and takes about 150 ns.
 
 ## What's proved and what's tested
-Proved, of the code that callers run, with its table, queue and vector merges:
+Proved, of the code that callers run, with its table, queue, index and vector merges:
 
 | What holds | Where it's claimed |
 |-|-|
@@ -321,6 +332,7 @@ Only tested:
 - A default sketch's table takes exactly 64 KB, and the rest of a sketch under 700 bytes.
 - A snapshot takes at most 16 bytes for each of its hashes, and 1 KB more, however it was made.
 - Loading takes no more memory than its bytes.
+- A shortlist takes time and memory in proportion to the hashes that it's offered, and a few picks take little memory. test/alike.sh times campaigns that are alike in many ways, and slow/shortlists.sh checks the picks and the time of the four large ones above.
 - The hash is the one on this page, so a visitor in bytes that were saved earlier, or by another tool, is recognized when seen again.
 - An estimate or a refusal prints as shown above. test/readme.sh runs the nightly save, the roll-up and one_cutoff.stet from this page, and checks that a misnamed day stops the roll-up.
 
