@@ -53,3 +53,12 @@ test "however an audience was made, it's cut to its ceiling" (all: [Campaign], s
     if made.ceiling is some(most) { expect made.everyone.size <= most }
   }
 }
+
+test "a ceiling can narrow a range to one wrong number, which stays unreliable" {
+  video = seen_by(0, 50_000)
+  newsletter = seen_by(43_000, 43_950).union(seen_by(50_000, 50_050))
+  (both, missed) =
+    (video.intersection(newsletter).estimate(), newsletter.difference(video).estimate())
+  expect "{both}" == "about 1000 (1000 to 1000, unreliable)" and both.samples == 93
+  expect "{missed}" == "about 40 (10 to 123, unreliable)" and missed.samples == 3
+}
