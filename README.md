@@ -123,8 +123,9 @@ An `Estimate` has `visitors`, a 95% range from `low` to `high`, the number of `s
 |-|-|
 | `:exact` | No sketch or trimming behind it has discarded a hash. |
 | `:reliable` | It has at least 100 samples. |
-| `:unreliable` | It has fewer. Go by its range, or use larger sketches. |
+| `:unreliable` | It has fewer. Use larger sketches, or go by its range, unless a ceiling has narrowed that. |
 
+- **Only a count that's marked exact is certain.** A ceiling can narrow a range, even to one number, and that makes it no surer. Of a newsletter's 1,000 readers, 950 saw a video, and yet that overlap can be "about 1000 (1000 to 1000, unreliable)". Its samples suggested more than 1,000, so all three figures were cut. It doesn't mean that every reader saw the video.
 - A default sketch's range is about 3.3% either way, and four times the capacity halves that. A thin overlap has fewer samples, and a wider range.
 - About one range in 20 misses the true count. In the demo, the video's does, narrowly. For an audience near a size at which the cutoff falls, a range holds as seldom as 94% of the time.
 - Among many campaigns with nearly equal gains, a shortlist picks the one that was overestimated most, so its figures lean high. A pick's ranges allow for that, and so they widen with the number of campaigns offered. Among 1,000, a gain's is about twice as wide as a difference's. In the monthly report below, the `low` of the reach is 7% under its estimate after 3 picks of 1,000, and 13% after 50. These ranges are safe and not narrow, so they're wider than they need be when the winners are clear.
