@@ -20,6 +20,18 @@ fn ranges_that_hold(capacity: Capacity, visitors: Size) -> Size {
 }
 
 fn main() {
-  fewest = ranges_that_hold(16_384, 22_015)
+  var fewest = ranges_that_hold(16_384, 22_015)
+
+  // Ranges do worst where the samples nearly always overflow the table, and the cutoff falls again.
+  for capacity in [4, 64, 1024, 4096] {
+    for rate in [0.75, 0.75 * 0.75] {
+      for deviations in [0.0, 1.0, 2.0] {
+        samples = F64(capacity) + deviations * (F64(capacity) * (1.0 - rate)).sqrt()
+        visitors = (samples / rate).to_int() else panic("it is a small number")
+        fewest = min(fewest, ranges_that_hold(capacity, visitors))
+      }
+    }
+  }
+
   Console.print("{100 * fewest / trials}")
 }
