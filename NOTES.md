@@ -9,7 +9,7 @@ None.
 3. A sketch holds the hash of every visitor below its cutoff and no others, and its table never grows.
 4. A union, an intersection or a difference uses the lowest cutoff among its inputs, and counts just the right visitors below it. Nobody is said to have missed a campaign that they saw.
 5. A result that rests on too few samples is marked unreliable.
-6. The true count is inside the error range about 19 times in 20, or more often. That goes for each gain and reach on a shortlist too.
+6. The true count is inside the error range about 19 times in 20, or more often. Near a size at which the cutoff falls, it may be as seldom as 93 times in 100. That goes for each gain and reach on a shortlist too.
 7. Each pick had the largest gain, as it's reported, among the campaigns not yet picked, and none is there twice.
 8. No estimate, low or high is above its audience's ceiling, and no ceiling is below the true count.
 9. If a shortlist is shorter than I asked for, no campaign that it left out has a single new visitor.

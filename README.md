@@ -127,7 +127,7 @@ An `Estimate` has `visitors`, a 95% range from `low` to `high`, the number of `s
 
 - **Only a count that's marked exact is certain.** A ceiling can narrow a range, even to one number, and that makes it no surer. Of a newsletter's 1,000 readers, 950 saw a video, and yet that overlap can be "about 1000 (1000 to 1000, unreliable)". Its samples suggested more than 1,000, so all three figures were cut. It doesn't mean that every reader saw the video.
 - A default sketch's range is about 3.3% either way, and four times the capacity halves that. A thin overlap has fewer samples, and a wider range.
-- About one range in 20 misses the true count. In the demo, the video's does, narrowly. For an audience near a size at which the cutoff falls, a range holds as seldom as 94% of the time.
+- About one range in 20 misses the true count. In the demo, the video's does, narrowly. For an audience near a size at which the cutoff falls, a range holds as seldom as 93% of the time.
 - Among many campaigns with nearly equal gains, a shortlist picks the one that was overestimated most, so its figures lean high. A pick's ranges allow for that, and so they widen with the number of campaigns offered. Among 1,000, a gain's is about twice as wide as a difference's. In the monthly report below, the `low` of the reach is 7% under its estimate after 3 picks of 1,000, and 13% after 50. These ranges are safe and not narrow, so they're wider than they need be when the winners are clear.
 - Picking one at a time may miss the best set.
 - **A gain of 0 means "can't tell", and isn't advice to buy.** A pick with a low cutoff, from a huge campaign or a small sketch, can leave another campaign with no sample to add. That one is still listed, as "about 0 (0 to 1000, unreliable)", whether all of its visitors are new or none are. It counts like any other pick, so it can lower the cutoff.
@@ -327,7 +327,7 @@ Where the proofs stop:
 
 Only tested:
 - The hash samples visitors evenly, and estimates are unbiased before any cut.
-- Ranges hold the true count about 95% of the time or more, on a shortlist and after trimming or taking in too. No claim says how wide a range is.
+- Ranges hold the true count about 95% of the time or more, on a shortlist and after trimming or taking in too. Near a size at which the cutoff falls it's 93% or more, which test/ranges.sh measures for sketches. No claim says how wide a range is.
 - A pick's estimates, and any of over a trillion visitors, are between their own `low` and `high`.
 - At one cutoff, a shortlist's gains add up to its reach, apart from rounding and cuts.
 - A default sketch's table takes exactly 64 KB, and the rest of a sketch under 700 bytes.

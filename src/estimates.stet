@@ -13,8 +13,9 @@ const half_range = F64(1 << 32)
 
 pub type Quality = exact | reliable | unreliable
 
-// The true count is from `low` to `high` about 95% of the time. Those and `visitors` are whole
-// numbers. They're floats because an estimate can reach 2^64, which no Int or u64 holds.
+// The true count is from `low` to `high` about 95% of the time, or 93% at the worst sizes. Those
+// and `visitors` are whole numbers. They're floats because an estimate can reach 2^64, which no Int
+// or u64 holds.
 pub data Estimate { visitors: F64, low: F64, high: F64, samples: Size, quality: Quality }
 
 pub Estimate is Shown {
