@@ -24,6 +24,20 @@ test "30 saved days roll up to the same bytes as one sketch of the month, or the
   expect union.trimmed(4096).save() == month.snapshot().save()
 }
 
+test "a roll-up is rougher than one sketch if it takes in trimmed days, or a roll-up of them" {
+  var month = Sketch.new(), relayed = Sketch.new()
+  for day in 0..30 {
+    saved = seen_by(10_000 * day, 10_000 * day + 15_000).trimmed(100).save()
+    month.take_in(Snapshot.load(saved))
+  }
+
+  expect "{month.estimate()}" == "about 297461 (283512 to 312092)"
+  expect "{seen_by(0, 305_000).estimate()}" == "about 295507 (286456 to 304844)"
+
+  relayed.take_in(Snapshot.load(month.snapshot().save()))
+  expect relayed.estimate() == month.estimate()
+}
+
 test "a sketch goes on counting after it takes in a snapshot" {
   var sketch = Sketch.new()
   sketch.take_in(seen_by(0, 20_000))
