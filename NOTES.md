@@ -13,13 +13,13 @@ None.
 7. Each pick had the largest gain, as it's reported, among the campaigns not yet picked, and none is there twice.
 8. No estimate, low or high is above its audience's ceiling, and no ceiling is below the true count.
 9. If a shortlist is shorter than I asked for, no campaign that it left out has a single new visitor.
-10. However visits are split among sketches, if I save each, load them and take them into a new sketch of no larger capacity than any of them, it answers just as if it had seen every visit itself.
+10. However visits are split among sketches, if I save each, load them and take them into a new sketch of no larger capacity than any of them, it answers just as if it had seen every visit itself. This is for sketches that took nothing in, and snapshots that weren't trimmed, with or without labels.
 11. What I save loads as an equal snapshot, and any bytes that load are just what saving that snapshot gives. Any later change that stops today's bytes loading must be caught.
 12. Loading never panics, and never takes memory out of proportion to its bytes. A change to any one byte is always refused.
 13. Taking in a snapshot again changes nothing. Nor does the order of snapshots and visits matter.
 14. A label comes back from saving and loading just as I gave it.
 15. A label never changes an estimate or a shortlist.
-16. All of these hold for loaded, trimmed and labelled snapshots, and for a sketch that has taken some in, whose visitors count as its own.
+16. Every rule but 10 holds for loaded, trimmed and labelled snapshots, and for a sketch that has taken some in, whose visitors count as its own.
 17. A shortlist of the sizes in README.md takes seconds, however alike its campaigns are. How it's worked out changes no pick, figure or tie, nor where it stops.
 
 ## Other rules

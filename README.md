@@ -96,7 +96,7 @@ and today: about 304188 (295003 to 313658)
 - A sketch takes the lower of its cutoff and the snapshot's, and holds the hashes of both that are below it. If they don't fit, its cutoff falls by a quarter as many times as it takes.
 - It stays exact only if both were exact and their different visitors fit. Otherwise it has no ceiling, even if the snapshot had one.
 - Taking in a snapshot again changes nothing, so a job can be retried. Nor does the order of snapshots and visits matter.
-- A roll-up answers just as if it had seen every visit itself, if its capacity is no larger than that of any sketch that counted them. Trimming a snapshot on the way can leave it rougher.
+- A roll-up answers just as if it had seen every visit itself, if its capacity is no larger than that of any sketch that counted them. That's for sketches that took nothing in, and snapshots that weren't trimmed, with or without labels. Any others can leave it rougher.
 - **One snapshot with a low cutoff leaves a sketch rougher, however much room it has.** A cutoff never rises again. A default sketch that takes in 20,000 visitors from a sketch of capacity 64 samples only one visitor in 315, of those that it had and of all that come later.
 - Trimming also lowers a cutoff by a quarter as many times as it takes. The copy keeps its ceiling, but isn't exact once its cutoff has fallen. One that already fits comes back equal.
 - **A careful forgery can't be detected.** A change to any one byte is always refused, but the checksum has no key, so anyone can write bytes that load.
