@@ -51,13 +51,11 @@ fn Shard.new(lists: [[u64]]) -> Shard {
   while mask + 1 < wanted {
     invariant is_mask(mask) and mask <= 2 * wanted
 
-    proof mask_grows(mask)
     mask = 2 * mask + 1
   }
 
   var buckets = empty_buckets(lists, mask)
   for list, hashes in lists {
-    invariant buckets.size == mask + 1 and is_sound(buckets, lists.size)
     invariant every other, listed in lists {
       every hash: u64 {
         times_listed(buckets, other, hash) == Int(other < list and listed.has(hash))
@@ -66,7 +64,6 @@ fn Shard.new(lists: [[u64]]) -> Shard {
 
     spec start = buckets
     for _done, hash in hashes {
-      invariant buckets.size == mask + 1 and is_sound(buckets, lists.size)
       invariant every other in 0..lists.size {
         every each: u64 {
           times_listed(buckets, other, each)
@@ -200,7 +197,6 @@ internal fn HashIndex.new(lists: [[u64]]) -> HashIndex {
   }
 
   spec whole = lists.map(hashes => copy hashes)
-  proof ends_split(lists, whole, shards, shift, rest, highest)
   left = lists.map(hashes => Int(hashes.size))
   HashIndex { shards, shift, left, crossed_off: [], lists: proof_only(whole) }
 }
@@ -213,11 +209,6 @@ fn take_shard(edit rest: [[u64]], shard: Size, shift: Shift) -> List<[u64]> {
 
   var parts = List<[u64]>()
   for list in 0..rest.size {
-    invariant parts.size == list and rest[list..] == (old rest)[list..]
-    invariant every done in 0..list {
-      is_cut((old rest)[done], parts[done], rest[done], shard, shift)
-    }
-
     if rest.get(list + read_ahead) is some(later) {
       for at in 0..2 * bucket_size by 8 { later.prefetch(at) }
     }
@@ -262,12 +253,6 @@ pub fn HashIndex.cross_off(edit self, hashes: [u64]) {
   }
 
   for at, hash in hashes {
-    invariant @lists == old @lists
-    invariant every each: u64 {
-      @crossed_off.has(each)
-        == ((old @crossed_off).has(each) or (hashes[..at].has(each) and @is_listed(each)))
-    }
-
     @prefetch(hashes[at..])
     @cross_off_one(hash)
   }

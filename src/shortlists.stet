@@ -162,7 +162,6 @@ spec fn Hashes.held(self) -> SpecSet<u64> {
 fn Hashes.size(self) -> Size {
   claim result == @held().size()
 
-  proof if self is :in_index(index) { hash_lists.list_has_sets_size(index.crossed_off, @held()) }
   match self {
     :in_table(hashes) => hashes.size
     :in_index(index) => index.crossed_off.size
@@ -179,7 +178,6 @@ fn indexed(campaigns: [Snapshot], cutoff: Cutoff, reached: [u64]) -> HashIndex {
 
   var index = HashIndex.new(campaigns.map(campaign => campaign.below(cutoff)))
   index.cross_off(reached)
-  proof lists_whats_offered(index, campaigns, cutoff)
   index
 }
 

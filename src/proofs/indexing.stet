@@ -4,11 +4,6 @@ part of hash_index
 // It's one less than a power of two.
 spec fn is_mask(mask: u64) -> Bool { mask < 1 << 56 and mask & (mask +% 1) == 0 }
 
-proof fn mask_grows(mask: u64) {
-  require is_mask(mask), mask < 1 << 55
-  claim is_mask(2 * mask + 1) by bits
-}
-
 spec fn mask_of(buckets: [List<u64>]) -> u64 { u64.of(buckets.size - 1) else 0 }
 
 // Each entry names one of this many lists.
@@ -126,10 +121,6 @@ spec fn has_whats_left(
   }
 }
 
-proof fn shards_are_in_order(low: u64, high: u64, shift: Shift) {
-  claim if low <= high { shard_of(low, shift) <= shard_of(high, shift) } by bits
-}
-
 // The front has the list's hashes up to this shard's, and the back has the others.
 spec fn is_cut(hashes: [u64], front: [u64], back: [u64], shard: Int, shift: Shift) -> Bool {
   is_ascending(front) and is_ascending(back) and every hash: u64 {
@@ -143,10 +134,6 @@ proof fn cuts_list(hashes: [u64], size: Int, shard: Int, shift: Shift) {
   require every hash in hashes[..size] { shard_of(hash, shift) <= shard }
   require size == hashes.size or shard_of(hashes[size], shift) > shard
   claim is_cut(hashes, hashes[..size], hashes[size..], shard, shift)
-
-  prove every hash in hashes[size..] { shard_of(hash, shift) > shard } by {
-    shards_are_in_order(hashes[size], hash, shift)
-  }
 }
 
 // Each list's hashes are in the shards so far, or else in the rest.
@@ -185,35 +172,10 @@ proof fn splits_further(
   claim is_split(lists, shards, shift, rest)
 }
 
-proof fn ends_split(
-  lists: [[u64]],
-  whole: [List<u64>],
-  shards: [Shard],
-  shift: Shift,
-  rest: [[u64]],
-  highest: u64,
-) {
-  require is_split(lists, shards, shift, rest), shard_of(highest, shift) < shards.size
-  require whole.size == lists.size, every list, hashes in lists { whole[list] == hashes }
-  require every hashes in lists {
-    every hash in hashes { hash <= highest }
-  }
-
-  claim has_whats_left(shards, shift, whole, [])
-
-  prove every hash: u64 { hash > highest or shard_of(hash, shift) < shards.size } by {
-    shards_are_in_order(hash, highest, shift)
-  }
-}
-
 proof fn counts_one_fewer(hashes: [u64], before: [u64], after: [u64], hash: u64) {
   require is_ascending(hashes)
   require every other: u64 { other == hash or after.has(other) == before.has(other) }
   require if hashes.has(hash) { after.has(hash) }
   claim hashes.count(each => not after.has(each))
     == hashes.count(each => not before.has(each)) - Int(hashes.has(hash) and not before.has(hash))
-
-  if hashes.find(hash) is some(at) {
-    count_differs_at(hashes, at, each => not after.has(each), each => not before.has(each))
-  }
 }

@@ -186,13 +186,6 @@ spec fn is_index_of(index: HashIndex, campaigns: [Snapshot], cutoff: Cutoff) -> 
     and every at, campaign in campaigns { index.lists[at] == campaign.below(cutoff) }
 }
 
-proof fn lists_whats_offered(index: HashIndex, campaigns: [Snapshot], cutoff: Cutoff) {
-  require is_index_of(index, campaigns, cutoff)
-  claim every hash: u64 {
-    index.is_listed(hash) == (hash < cutoff and is_offered(campaigns, hash))
-  }
-}
-
 proof fn index_knows_gain(index: HashIndex, campaigns: [Snapshot], reached: Reached, at: Size) {
   require is_index_of(index, campaigns, reached.cutoff), at < campaigns.size
   require every hash: u64 {
@@ -251,8 +244,6 @@ pub proof fn reach_grows(campaigns: [Snapshot], earlier: [Pick], last: Pick, nex
     (was, now) = (reach_ceiling(campaigns, before), reach_ceiling(campaigns, after))
     fewer = estimates.visitors_for(last.reach.samples, cutoff)
     more = estimates.visitors_for(next.reach.samples, cutoff)
-    prove identical(last.reach.visitors, estimates.cut(fewer, was))
-    prove identical(next.reach.visitors, estimates.cut(more, now))
     estimates.cut_keeps_order(fewer, was, more, now)
   }
 }
