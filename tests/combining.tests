@@ -79,3 +79,18 @@ test "over many audiences, estimates are unbiased, and their ranges usually have
     expect (totals[at] / F64(trials) / truth).is_near(1.0, 0.017)
   }
 }
+
+test "a union's whole range can be below an exact part" {
+  part = seen_by(2_400_000, 2_404_096)
+  either = part.union(seen_by(2_400_000, 2_404_100))
+  expect "{part.estimate()}" == "exactly 4096"
+  expect "{either.estimate()}" == "about 3964 (3892 to 4037)"
+}
+
+test "an overlap's estimate can be above that of a campaign that isn't exact" {
+  campaign = seen_by(60_000, 70_000)
+  both = campaign.intersection(seen_by(0, 100_000))
+  expect "{campaign.estimate()}" == "about 10012 (9726 to 10307)"
+  expect "{both.estimate()}" == "about 10639 (9563 to 11834)"
+  expect both.estimate().samples == 337 and both.ceiling is none
+}

@@ -54,6 +54,26 @@ test "a tie goes to the earlier campaign" {
   expect shortlist(offered, 4).map(pick => pick.campaign) == [1, 0, 3]
 }
 
+test "picking one at a time can miss the best set" {
+  offered = [seen_by(0, 100), seen_by(100, 200), seen_by(45, 155)]
+  expect described(shortlist(offered, 2))
+    == ["2 adds exactly 110, for exactly 110", "0 adds exactly 45, for exactly 155"]
+
+  expect "{offered[0].union(offered[1]).estimate()}" == "exactly 200"
+}
+
+test "empty campaigns change no pick, but widen the ranges" {
+  (empty_count, gain, reach) = each(
+    (0, "about 19486 (18007 to 21085)", "about 98638 (95738 to 101626)"),
+    (8, "about 19486 (17619 to 21548)", "about 98638 (93663 to 101626)"),
+  )
+
+  empties = List.filled(empty_count, seen_by(0, 0))
+  picks = shortlist([seen_by(0, 80_000), seen_by(50_000, 100_000)] + empties, 10)
+  expect picks.map(pick => pick.campaign) == [0, 1]
+  expect "{picks[1].gain}" == gain and "{picks[1].reach}" == reach
+}
+
 test "there may be nothing to pick" {
   expect shortlist([], 3).is_empty()
   expect shortlist([seen_by(0, 0)], 3).is_empty()

@@ -69,6 +69,17 @@ test "a sketch takes a lower cutoff, however much room it has" {
   expect sketch.estimate().samples == 66
 }
 
+test "a sketch takes the cutoff of a snapshot that's certain to be empty" {
+  nobody = seen_by(0, 0).intersection(wide())
+  expect "{nobody.estimate()}" == "about 0 (0 to 0, unreliable)"
+
+  var sketch = sketch_of(0, 1000)
+  expect "{sketch.estimate()}" == "exactly 1000"
+  sketch.take_in(nobody)
+  expect "{sketch.estimate()}" == "about 1577 (581 to 3907, unreliable)"
+  expect sketch.estimate().samples == 5
+}
+
 test "a sketch that isn't exact has no ceiling, even if the snapshot had one" {
   var sketch = Sketch.new()
   sketch.take_in(seen_by(0, 1000).intersection(seen_by(0, 20_000)))
