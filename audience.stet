@@ -6,6 +6,7 @@ pub module
 import ./src/ceilings
 import ./src/estimates
 import ./src/labels
+import ./src/pick_rules
 import ./src/sampling
 import ./src/shortlists
 import ./src/sketches
@@ -21,7 +22,7 @@ pub type Cutoff = sampling.Cutoff
 pub type Ceiling = ceilings.Ceiling
 pub type Estimate = estimates.Estimate
 pub type Quality = estimates.Quality
-pub type Pick = shortlists.Pick
+pub type Pick = pick_rules.Pick
 
 // Picks up to `count` campaigns, each time the one that's estimated to add the most new visitors.
 // A tie goes to the earlier campaign. It only passes over one while that's certain to add nobody,
@@ -30,10 +31,10 @@ pub fn shortlist(campaigns: [Snapshot], count: Size) -> List<Pick> {
   claim never panics
   claim terminates
   claim result.size <= count
-  claim every n, pick in result { shortlists.is_best(campaigns, result[..n], pick.campaign) }
-  claim every n, pick in result { shortlists.has_right_figures(campaigns, result[..n], pick) }
+  claim every n, pick in result { pick_rules.is_best(campaigns, result[..n], pick.campaign) }
+  claim every n, pick in result { pick_rules.has_right_figures(campaigns, result[..n], pick) }
   claim if result.size < count {
-    every at in 0..campaigns.size { not shortlists.can_be_picked(campaigns, result, at) }
+    every at in 0..campaigns.size { not pick_rules.can_be_picked(campaigns, result, at) }
   }
 
   // Nobody is told to buy a campaign twice, or one that wasn't offered.
@@ -44,24 +45,24 @@ pub fn shortlist(campaigns: [Snapshot], count: Size) -> List<Pick> {
 
   // No figure is above its ceiling.
   claim every n, pick in result {
-    pick.gain.is_within(shortlists.gain_ceiling(campaigns, result[..n], campaigns[pick.campaign]))
-      and pick.reach.is_within(shortlists.reach_ceiling(campaigns, result[..n] + [pick]))
+    pick.gain.is_within(pick_rules.gain_ceiling(campaigns, result[..n], campaigns[pick.campaign]))
+      and pick.reach.is_within(pick_rules.reach_ceiling(campaigns, result[..n] + [pick]))
   }
 
   // A gain of 0 is never passed off as a finding.
   claim every n, pick in result {
     if pick.gain.visitors == 0.0 { pick.gain.quality is :unreliable }
   } by {
-    shortlists.gain_of_zero_is_unreliable(campaigns, result[..n], pick)
+    pick_rules.gain_of_zero_is_unreliable(campaigns, result[..n], pick)
   }
 
   // The reach only falls after a pick that lowers the cutoff.
   claim every n in 1..result.size {
-    if campaigns[result[n].campaign].cutoff >= shortlists.cutoff_of(campaigns, result[..n]) {
+    if campaigns[result[n].campaign].cutoff >= pick_rules.cutoff_of(campaigns, result[..n]) {
       result[n].reach.visitors >= result[n - 1].reach.visitors
     }
   } by {
-    shortlists.reach_grows(campaigns, result[..n - 1], result[n - 1], result[n])
+    pick_rules.reach_grows(campaigns, result[..n - 1], result[n - 1], result[n])
   }
 
   shortlists.choose(campaigns, count)

@@ -2,9 +2,9 @@
 import ./audience { Capacity, Pick, Sketch, Snapshot, shortlist }
 import ./src/ceilings { allows }
 import ./src/hash_lists { same_members }
+import ./src/pick_rules { cutoff_of, gain_ceiling, hashes_in, reach_ceiling, sampled_in }
 import ./src/samples { agree_below, cutoff_from, hashes_of, sample_of, true_count, visitors_with }
 import ./src/sampling { hash_of, keep_all }
-import ./src/shortlists { cutoff_of, gain_ceiling, hashes_in, reach_ceiling, sampled_in }
 import ./src/snapshots { checksum_shows_change, snapshot_has_one_form }
 
 // A sketch's answers depend on who visited and on the lowest cutoff that it took in, and not on the
@@ -190,7 +190,7 @@ pub proof fn gain_has_a_true_ceiling(
     prove every hash: u64 { hashes.has(hash) == hashes_of(added).has(hash) }
     hash_lists.list_has_sets_size(hashes, sample_of(added, keep_all))
     samples.is_exact_while_all_fit(added, 0)
-    prove hashes.size == shortlists.new_samples(campaigns, picks, campaigns[at])
+    prove hashes.size == pick_rules.new_samples(campaigns, picks, campaigns[at])
   }
 }
 
@@ -284,7 +284,7 @@ pub proof fn labels_change_no_combination(a: Snapshot, b: Snapshot, c: Snapshot,
 }
 
 pub proof fn labels_change_no_union_of_many(a: [Snapshot], b: [Snapshot]) {
-  require shortlists.have_same_contents(a, b)
+  require pick_rules.have_same_contents(a, b)
   claim Snapshot.union_of(a) == Snapshot.union_of(b)
 
   hash_lists.ascending_order_is_unique(Snapshot.union_of(a).hashes, Snapshot.union_of(b).hashes)
@@ -298,14 +298,14 @@ pub fn label_changes_no_roll_up(sketch: Sketch, a: Snapshot, b: Snapshot) -> Pro
 
 // Labels change nothing on a shortlist: not its picks, their order or any figure.
 pub proof fn labels_change_no_shortlist(a: [Snapshot], b: [Snapshot], count: Size) {
-  require shortlists.have_same_contents(a, b)
+  require pick_rules.have_same_contents(a, b)
   claim identical(shortlist(a, count), shortlist(b, count))
 
   (picks, others) = (shortlist(a, count), shortlist(b, count))
   n = min(picks.size, others.size)
-  shortlists.picks_agree(a, b, picks, others, n)
-  if n < picks.size { shortlists.pick_ignores_labels(a, b, picks[..n], picks[n]) }
-  if n < others.size { shortlists.pick_ignores_labels(b, a, others[..n], others[n]) }
+  pick_rules.picks_agree(a, b, picks, others, n)
+  if n < picks.size { pick_rules.pick_ignores_labels(a, b, picks[..n], picks[n]) }
+  if n < others.size { pick_rules.pick_ignores_labels(b, a, others[..n], others[n]) }
 }
 
 pub proof fn trimming_keeps_the_truth(snapshot: Snapshot, people: [u64], max_hashes: Int) {
@@ -474,10 +474,10 @@ proof fn passed_over_adds_nobody(
   at: Int,
 ) {
   require all_stand_for(campaigns, people), 0 <= at < campaigns.size
-  require not shortlists.can_be_picked(campaigns, picks, at)
+  require not pick_rules.can_be_picked(campaigns, picks, at)
   claim every person in people[at] { reached_by(picks, people).has(person) }
 
-  if not shortlists.is_picked(picks, at) {
+  if not pick_rules.is_picked(picks, at) {
     gain_has_a_true_ceiling(campaigns, people, picks, at)
     added = people[at].filter(person => not reached_by(picks, people).has(person))
     samples.only_nobody_counts_zero(added)

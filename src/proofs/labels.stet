@@ -1,5 +1,5 @@
 // Why labels change no shortlist. The rules for a pick ignore them, and allow only one pick.
-part of shortlists
+part of pick_rules
 
 // They're the same campaigns, apart from their labels.
 pub spec fn have_same_contents(a: [Snapshot], b: [Snapshot]) -> Bool {
