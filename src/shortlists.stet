@@ -4,6 +4,7 @@ import ./estimates { Estimate, Luck }
 import ./hash_index { HashIndex }
 import ./hash_lists
 import ./hash_table { HashTable }
+import ./index_costs { Effort, Progress }
 import ./pick_rules {
   Pick, can_be_picked, cutoff_of, gain_after, gain_ceiling, has_right_figures, hashes_in, is_best,
   is_picked, luck_of_pick, new_samples, sampled_in, total_ceiling,
@@ -157,34 +158,6 @@ fn Reached.add(edit self, campaigns: [Snapshot], at: Size) {
   }
 }
 
-// Decides when an index is made, which changes no answer. Its unit is a lookup in a small table.
-type Effort {
-  offered: F64,       // One for each hash that's offered, and is below the cutoff.
-  wasted: F64 = 0.0,  // What was spent on leaders that then fell behind.
-}
-
-// What it costs to index a hash, and to look one up in a table that's too large for the cache.
-const index_cost = 6.0
-const large_table_cost = 3.0
-const large_table_size = 1 << 20
-
-fn Effort.waste(edit self, lookups: Size, table_size: Size) {
-  @wasted += F64(lookups) * if table_size < large_table_size { 1.0 } else { large_table_cost }
-}
-
-// An index is made once as much has been wasted as it costs. It's made after just a third of that,
-// if the picks that are left would waste its cost at the same rate.
-fn Effort.is_worth_an_index(self, picks_made: Int, picks_left: Int) -> Bool {
-  cost = index_cost * @offered
-  @wasted > cost or (@wasted > cost / 3.0 and @wasted * F64(picks_left) > cost * F64(picks_made))
-}
-
-fn hashes_below(campaigns: [Snapshot], cutoff: Cutoff) -> F64 {
-  var total = 0.0
-  for campaign in campaigns { total += F64(campaign.below(cutoff).size) }
-  total
-}
-
 // A campaign that hasn't been picked, and a score that its own can't be above.
 type Candidate { campaign: Size, score: F64 }
 
@@ -217,7 +190,7 @@ pub fn choose(campaigns: [Snapshot], count: Size) -> List<Pick> {
   }
 
   var reached = Reached { hashes: :in_table(HashTable.new(0)), cutoff: keep_all, total_ceiling: 0 }
-  var picks = List<Pick>(), effort = Effort { offered: hashes_below(campaigns, keep_all) }
+  var picks = List<Pick>(), effort = Effort.new()
   var queue = ranked(campaigns, List.filled_by(campaigns.size, at => Size(at)), reached)
   while picks.size < count {
     invariant picks.size <= count and reached.is_union_of(campaigns, picks)
@@ -250,7 +223,12 @@ pub fn choose(campaigns: [Snapshot], count: Size) -> List<Pick> {
       // Among equal campaigns, each pick leaves most of the others to be measured again.
       if reached.hashes is :in_table(hashes) {
         effort.waste(campaigns[best.campaign].below(reached.cutoff).size, hashes.size)
-        if effort.is_worth_an_index(picks.size, min(count, campaigns.size) - picks.size) {
+        progress = Progress {
+          picks_made: picks.size,
+          picks_left: min(count, campaigns.size) - picks.size,
+        }
+
+        if effort.is_worth_an_index(campaigns, reached.cutoff, progress) {
           spec unindexed = reached
           reached.hashes = :in_index(indexed(campaigns, reached.cutoff, hashes.list()))
           proof index_changes_no_gain(queue.items(), campaigns, unindexed, reached)
@@ -279,7 +257,6 @@ pub fn choose(campaigns: [Snapshot], count: Size) -> List<Pick> {
     // At a lower cutoff each sample stands for more visitors, so any gain may have grown.
     if reached.cutoff < cutoff_before {
       queue = ranked(campaigns, queue.unordered().map(candidate => candidate.campaign), reached)
-      effort.offered = hashes_below(campaigns, reached.cutoff)
     }
 
     proof if reached.cutoff == cutoff_before {
