@@ -50,23 +50,6 @@ proof fn one_less_is_stale(
     < before.count(each => each.is_stale(campaigns, reached))
 }
 
-// The table gives the gains that the picks do.
-proof fn measures_gain(campaigns: [Snapshot], picks: [Pick], reached: Reached, at: Int) {
-  require reached.is_union_of(campaigns, picks), 0 <= at < campaigns.size
-
-  spec campaign = campaigns[at]
-  spec samples = new_samples(campaigns, picks, campaign)
-  spec gain = gain_after(campaigns, picks, campaign)
-  claim samples == reached.new_samples_in(campaign) and gain >= 0.0
-  claim if gain_ceiling(campaigns, picks, campaign) == 0 {
-    gain == 0.0 and reached.score_of(campaign) == passed_over
-  } else {
-    identical(gain, reached.score_of(campaign))
-  }
-
-  estimates.grows_with_samples(samples, samples, min(reached.cutoff, campaign.cutoff))
-}
-
 proof fn stops_when_none_adds(
   queue: [Candidate],
   campaigns: [Snapshot],
@@ -84,7 +67,7 @@ proof fn stops_when_none_adds(
 
   if is_spent {
     prove every at in 0..campaigns.size { not can_be_picked(campaigns, picks, at) } by {
-      measures_gain(campaigns, picks, reached, at)
+      reaches.measures_gain(campaigns, picks, reached, at)
     }
   }
 }
@@ -104,7 +87,7 @@ proof fn leader_is_best(
   require not (reached.score_of(campaigns[best.campaign]) < best.score)
   claim is_best(campaigns, picks, best.campaign)
 
-  measures_gain(campaigns, picks, reached, best.campaign)
+  reaches.measures_gain(campaigns, picks, reached, best.campaign)
   gain = gain_after(campaigns, picks, campaigns[best.campaign])
   prove gain == best.score and can_be_picked(campaigns, picks, best.campaign)
   prove every at in 0..campaigns.size {
@@ -115,42 +98,8 @@ proof fn leader_is_best(
       is_picked(picks, at) or other <= gain
     }
   } by {
-    measures_gain(campaigns, picks, reached, at)
+    reaches.measures_gain(campaigns, picks, reached, at)
   }
-}
-
-proof fn adds_pick(
-  campaigns: [Snapshot],
-  picks: [Pick],
-  pick: Pick,
-  before: Reached,
-  after: Reached,
-) {
-  require before.is_union_of(campaigns, picks), pick.campaign < campaigns.size
-
-  spec campaign = campaigns[pick.campaign]
-  spec luck = luck_of_pick(picks.size, campaigns.size)
-
-  require after.cutoff == min(before.cutoff, campaign.cutoff)
-  require after.total_ceiling == ceilings.sum(before.total_ceiling, campaign.ceiling)
-  require every hash: u64 {
-    after.hashes.held().has(hash)
-      == (hash < after.cutoff and (before.hashes.held().has(hash) or campaign.hashes.has(hash)))
-  }
-
-  require pick.gain.samples == before.new_samples_in(campaign),
-    pick.reach.samples == after.hashes.size()
-
-  spec gain = Measure.new(pick.gain.samples, after.cutoff, campaign.ceiling)
-  spec reach = Measure.new(pick.reach.samples, after.cutoff, after.total_ceiling)
-
-  require identical(pick.gain, gain.estimate(luck.gain))
-  require identical(pick.reach, reach.estimate(luck.reach))
-
-  claim after.is_union_of(campaigns, picks + [pick])
-  claim has_right_figures(campaigns, picks, pick)
-
-  hash_lists.same_sets_have_one_size(after.hashes.held(), sampled_in(campaigns, picks + [pick]))
 }
 
 proof fn gains_only_shrink(
@@ -161,7 +110,7 @@ proof fn gains_only_shrink(
 ) {
   require after.cutoff == before.cutoff
   require every hash: u64 {
-    if before.hashes.held().has(hash) { after.hashes.held().has(hash) }
+    if before.held().has(hash) { after.held().has(hash) }
   }
 
   require every candidate in queue { candidate.is_bound(campaigns, before) }
@@ -176,25 +125,6 @@ proof fn gains_only_shrink(
   }
 }
 
-spec fn is_offered(campaigns: [Snapshot], hash: u64) -> Bool {
-  any campaign in campaigns { campaign.hashes.has(hash) }
-}
-
-// It lists each campaign's hashes that are below the cutoff.
-spec fn is_index_of(index: HashIndex, campaigns: [Snapshot], cutoff: Cutoff) -> Bool {
-  index.lists.size == campaigns.size
-    and every at, campaign in campaigns { index.lists[at] == campaign.below(cutoff) }
-}
-
-proof fn index_knows_gain(index: HashIndex, campaigns: [Snapshot], reached: Reached, at: Size) {
-  require is_index_of(index, campaigns, reached.cutoff), at < campaigns.size
-  require every hash: u64 {
-    reached.hashes.held().has(hash) == index.crossed_off.has(hash)
-  }
-
-  claim index.left[at] == reached.new_samples_in(campaigns[at])
-}
-
 proof fn index_changes_no_gain(
   queue: [Candidate],
   campaigns: [Snapshot],
@@ -202,9 +132,7 @@ proof fn index_changes_no_gain(
   after: Reached,
 ) {
   require after.cutoff == before.cutoff, is_ranked(queue, campaigns, before)
-  require every hash: u64 {
-    after.hashes.held().has(hash) == before.hashes.held().has(hash)
-  }
+  require every hash: u64 { after.held().has(hash) == before.held().has(hash) }
 
   claim is_ranked(queue, campaigns, after)
   claim queue.count(each => each.is_stale(campaigns, after))
