@@ -1,5 +1,5 @@
 // Why measuring only the leading candidate finds the largest gain.
-part of shortlists
+part of candidates
 
 spec fn Candidate.is_bound(self, campaigns: [Snapshot], reached: Reached) -> Bool {
   @campaign < campaigns.size and reached.score_of(campaigns[@campaign]) <= @score
@@ -102,8 +102,8 @@ proof fn leader_is_best(
   }
 }
 
-proof fn gains_only_shrink(
-  queue: [Candidate],
+pub proof fn gains_only_shrink(
+  candidates: Candidates,
   campaigns: [Snapshot],
   before: Reached,
   after: Reached,
@@ -113,8 +113,8 @@ proof fn gains_only_shrink(
     if before.held().has(hash) { after.held().has(hash) }
   }
 
-  require every candidate in queue { candidate.is_bound(campaigns, before) }
-  claim every candidate in queue { candidate.is_bound(campaigns, after) }
+  require candidates.are_ranked(campaigns, before)
+  claim candidates.are_ranked(campaigns, after)
 
   prove every campaign in campaigns { after.score_of(campaign) <= before.score_of(campaign) } by {
     estimates.grows_with_samples(
