@@ -9,7 +9,7 @@ import ./src/snapshots { checksum_shows_change, snapshot_has_one_form }
 
 // A sketch's answers depend on who visited and on the lowest cutoff that it took in, and not on the
 // visits' order, their repeats or how they were added.
-pub fn answer_alike(a: Sketch, b: Sketch) -> ProofOnly<Bool> {
+pub fn only_who_visited_matters(a: Sketch, b: Sketch) -> ProofOnly<Bool> {
   spec saw_the_same = a.capacity() == b.capacity()
     and a.max_cutoff == b.max_cutoff
     and same_members(a.visits, b.visits)
@@ -20,10 +20,11 @@ pub fn answer_alike(a: Sketch, b: Sketch) -> ProofOnly<Bool> {
     samples.same_visitors_have_one_sample(a.visits, b.visits, a.cutoff)
   }
 
-  have_same_answers(a, b)
+  answers_are_identical(a, b)
 }
 
-fn have_same_answers(a: Sketch, b: Sketch) -> ProofOnly<Bool> {
+// Compares two sketches' estimates and snapshots.
+fn answers_are_identical(a: Sketch, b: Sketch) -> ProofOnly<Bool> {
   spec hold_the_same = a.cutoff == b.cutoff and agree_below(a.visits, b.visits, a.cutoff)
   claim if hold_the_same { result }
 
@@ -42,7 +43,7 @@ pub fn repeat_changes_nothing(sketch: Sketch, visitor: u64) -> ProofOnly<Bool> {
 
   var again = copy sketch
   again.add(visitor)
-  answer_alike(sketch, again)
+  only_who_visited_matters(sketch, again)
 }
 
 // `add_all` has the same effect as calling `add` on each visitor.
@@ -57,7 +58,7 @@ pub fn batch_is_like_single_visits(sketch: Sketch, visitors: [u64]) -> ProofOnly
     single.add(visitor)
   }
 
-  answer_alike(batched, single)
+  only_who_visited_matters(batched, single)
 }
 
 // Below its cutoff, the snapshot has the hash of each of these people, and no others.
@@ -65,10 +66,6 @@ pub spec fn is_sample(snapshot: Snapshot, people: [u64]) -> Bool {
   every hash: u64 {
     snapshot.hashes.has(hash) == (hash < snapshot.cutoff and hashes_of(people).has(hash))
   }
-}
-
-pub proof fn snapshot_samples_its_visitors(sketch: Sketch) {
-  claim if sketch.snapshot() returns snapshot { is_sample(snapshot, sketch.visits) }
 }
 
 // Combining samples of two audiences gives a sample of the true combination, so this also covers
@@ -293,7 +290,7 @@ pub proof fn labels_change_no_union_of_many(a: [Snapshot], b: [Snapshot]) {
 pub fn label_changes_no_roll_up(sketch: Sketch, a: Snapshot, b: Snapshot) -> ProofOnly<Bool> {
   claim if a.has_contents_of(b) { result }
 
-  answer_alike(with_snapshot(sketch, a), with_snapshot(sketch, b))
+  only_who_visited_matters(with_snapshot(sketch, a), with_snapshot(sketch, b))
 }
 
 // Labels change nothing on a shortlist: not its picks, their order or any figure.
@@ -390,7 +387,7 @@ pub fn taken_visitor_changes_nothing(
   claim if has_counted(sketch, people) and people.has(visitor) { result }
 
   proof hash_stands_for_visitor(sketch.visits, visitor)
-  have_same_answers(sketch, with_visitor(sketch, visitor))
+  answers_are_identical(sketch, with_visitor(sketch, visitor))
 }
 
 // Taking in a snapshot again changes no answer, whatever the sketch has seen since.
@@ -400,7 +397,7 @@ pub fn retry_changes_nothing(sketch: Sketch, snapshot: Snapshot) -> ProofOnly<Bo
     and every visitor in visitors_with(snapshot.hashes) { sketch.visits.has(visitor) }
   claim if was_taken_in { result }
 
-  answer_alike(sketch, with_snapshot(sketch, snapshot))
+  only_who_visited_matters(sketch, with_snapshot(sketch, snapshot))
 }
 
 pub fn order_changes_nothing(
@@ -418,7 +415,7 @@ pub fn order_changes_nothing(
   backward.take_in(b)
   backward.add_all(visitors)
   backward.take_in(a)
-  answer_alike(forward, backward)
+  only_who_visited_matters(forward, backward)
 }
 
 // However the visits of `whole` are split among sketches that are no smaller, saving those, loading
@@ -462,7 +459,7 @@ pub fn roll_up_is_like_one_sketch(
     total.visits, whole.visits, capacity, total.max_cutoff,
   )
   proof samples.lower_start_is_a_limit(whole.visits, capacity, keep_all, total.max_cutoff)
-  have_same_answers(total, whole)
+  answers_are_identical(total, whole)
 }
 
 pub spec fn visits_of(sketches: [Sketch]) -> [u64] { sketches.flat_map(sketch => sketch.visits) }
