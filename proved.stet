@@ -2,10 +2,15 @@
 import ./audience { Capacity, Pick, Sketch, Snapshot, shortlist }
 import ./src/ceilings { allows }
 import ./src/hash_lists { same_members }
-import ./src/pick_rules { cutoff_of, gain_ceiling, hashes_in, reach_ceiling, sampled_in }
+import ./src/pick_rules {
+  can_be_picked, cutoff_of, gain_after, gain_ceiling, has_right_figures, hashes_in, is_best,
+  new_samples, reach_ceiling, sampled_in, total_ceiling,
+}
 import ./src/samples { agree_below, cutoff_from, hashes_of, sample_of, true_count, visitors_with }
 import ./src/sampling { hash_of, keep_all }
 import ./src/snapshots { checksum_shows_change, snapshot_has_one_form }
+
+part proved/labels
 
 // A sketch's answers depend on who visited and on the lowest cutoff that it took in, and not on the
 // visits' order, their repeats or how they were added.
@@ -187,7 +192,7 @@ pub proof fn gain_has_a_true_ceiling(
     prove every hash: u64 { hashes.has(hash) == hashes_of(added).has(hash) }
     hash_lists.list_has_sets_size(hashes, sample_of(added, keep_all))
     samples.is_exact_while_all_fit(added, 0)
-    prove hashes.size == pick_rules.new_samples(campaigns, picks, campaigns[at])
+    prove hashes.size == new_samples(campaigns, picks, campaigns[at])
   }
 }
 
@@ -256,53 +261,6 @@ pub proof fn changed_byte_is_refused(bytes: [u8], changed: [u8], at: Int, byte: 
   if Snapshot.load(bytes) succeeds and Snapshot.load(changed) succeeds {
     checksum_shows_change(bytes, changed, at, byte)
   }
-}
-
-// A label comes back from saving and loading just as it was given.
-pub fn label_after_loading(snapshot: Snapshot, label: Str) -> Text {
-  claim if label.size <= 200 { succeeds and result.bytes == label.bytes }
-
-  labelled = snapshot.labelled(label)
-  Snapshot.load(labelled.save()).label
-}
-
-// A label never changes an estimate.
-pub proof fn label_changes_no_estimate(a: Snapshot, b: Snapshot) {
-  require a.has_contents_of(b)
-  claim identical(a.estimate(), b.estimate())
-}
-
-// Nor does it change what's made from its snapshot. src/snapshots.stet says so of trimming.
-pub proof fn labels_change_no_combination(a: Snapshot, b: Snapshot, c: Snapshot, d: Snapshot) {
-  require a.has_contents_of(c), b.has_contents_of(d)
-  claim a.union(b) == c.union(d)
-  claim a.intersection(b) == c.intersection(d)
-  claim a.difference(b) == c.difference(d)
-}
-
-pub proof fn labels_change_no_union_of_many(a: [Snapshot], b: [Snapshot]) {
-  require pick_rules.have_same_contents(a, b)
-  claim Snapshot.union_of(a) == Snapshot.union_of(b)
-
-  hash_lists.ascending_order_is_unique(Snapshot.union_of(a).hashes, Snapshot.union_of(b).hashes)
-}
-
-pub fn label_changes_no_roll_up(sketch: Sketch, a: Snapshot, b: Snapshot) -> ProofOnly<Bool> {
-  claim if a.has_contents_of(b) { result }
-
-  only_who_visited_matters(with_snapshot(sketch, a), with_snapshot(sketch, b))
-}
-
-// Labels change nothing on a shortlist: not its picks, their order or any figure.
-pub proof fn labels_change_no_shortlist(a: [Snapshot], b: [Snapshot], count: Size) {
-  require pick_rules.have_same_contents(a, b)
-  claim identical(shortlist(a, count), shortlist(b, count))
-
-  (picks, others) = (shortlist(a, count), shortlist(b, count))
-  n = min(picks.size, others.size)
-  pick_rules.picks_agree(a, b, picks, others, n)
-  if n < picks.size { pick_rules.pick_ignores_labels(a, b, picks[..n], picks[n]) }
-  if n < others.size { pick_rules.pick_ignores_labels(b, a, others[..n], others[n]) }
 }
 
 pub proof fn trimming_keeps_the_truth(snapshot: Snapshot, people: [u64], max_hashes: Int) {
@@ -471,7 +429,7 @@ proof fn passed_over_adds_nobody(
   at: Int,
 ) {
   require all_stand_for(campaigns, people), 0 <= at < campaigns.size
-  require not pick_rules.can_be_picked(campaigns, picks, at)
+  require not can_be_picked(campaigns, picks, at)
   claim every person in people[at] { reached_by(picks, people).has(person) }
 
   if not pick_rules.is_picked(picks, at) {

@@ -5,7 +5,7 @@ import ./hash_lists
 import ./sampling { Cutoff, keep_all }
 import ./snapshots { Snapshot }
 
-part proofs/labels, proofs/pick_rules
+part proofs/pick_rules
 
 // Its ranges are wider than a difference's or a union's, since luck may be why it was picked.
 pub data Pick {

@@ -230,15 +230,6 @@ pub fn Snapshot.trimmed(self, max_hashes: Int) -> Snapshot {
   Snapshot { ..Snapshot.new(@below(cutoff), cutoff, @ceiling), label: @label }
 }
 
-pub proof fn label_changes_no_trimming(a: Snapshot, b: Snapshot, max_hashes: Int) {
-  require a.has_contents_of(b), max_hashes >= 1
-  claim a.trimmed(max_hashes).has_contents_of(b.trimmed(max_hashes))
-
-  (one, two) = (a.trimmed(max_hashes), b.trimmed(max_hashes))
-  hash_lists.ascending_order_is_unique(one.hashes, b.below(one.cutoff))
-  hash_lists.ascending_order_is_unique(two.hashes, a.below(two.cutoff))
-}
-
 // Its hashes that are below this cutoff.
 internal fn Snapshot.below(self, cutoff: Cutoff) -> [u64] {
   claim is_ascending(result)
@@ -246,4 +237,15 @@ internal fn Snapshot.below(self, cutoff: Cutoff) -> [u64] {
 
   if cutoff >= @cutoff { return @hashes }
   @hashes[..matching.count_up_to(@hashes, u64(cutoff - 1))]
+}
+
+// This lets a proof outside src/, which can't name `below`, use what `trimmed` claims of it.
+pub proof fn is_all_below_its_cutoff(part: Snapshot, whole: Snapshot) {
+  require every hash: u64 {
+    part.hashes.has(hash) == (hash < part.cutoff and whole.hashes.has(hash))
+  }
+
+  claim part.hashes == whole.below(part.cutoff)
+
+  hash_lists.ascending_order_is_unique(part.hashes, whole.below(part.cutoff))
 }
