@@ -1,6 +1,6 @@
 // Works on eight hashes at once. In a `simd fn`, each loop here becomes a vector instruction.
 //
-// Here and in the merges, a function with a `proved require` is `internal`. If it were `pub`, each
+// Throughout src/, a shared function with a `proved require` is `internal`. If it were `pub`, each
 // program that imports the package would have to prove its calls again.
 
 part proofs/rows

@@ -5,8 +5,8 @@ import ./estimates { Estimate }
 import ./hash_lists { is_ascending }
 import ./labels { Label, LabelTooLong }
 import ./matching
-import ./merges
 import ./sampling { Cutoff, falls_to, is_reachable, keep_all }
+import ./selections
 import ./unions
 
 part saving, proofs/saving
@@ -118,7 +118,7 @@ pub fn Snapshot.intersection(self, other: Snapshot) -> Snapshot {
   }
 
   cutoff = min(@cutoff, other.cutoff)
-  hashes = merges.intersection(@below(cutoff), other.below(cutoff))
+  hashes = selections.intersection(@below(cutoff), other.below(cutoff))
   proof pigeonhole(hashes, hash => hash, @hashes)
   proof pigeonhole(hashes, hash => hash, other.hashes)
   Snapshot.new(hashes, cutoff, ceilings.lowest(@ceiling, other.ceiling))
@@ -139,7 +139,7 @@ pub fn Snapshot.difference(self, other: Snapshot) -> Snapshot {
 
   // Above its own cutoff, the other can't tell whom it missed.
   cutoff = min(@cutoff, other.cutoff)
-  hashes = merges.difference(@below(cutoff), other.hashes)
+  hashes = selections.difference(@below(cutoff), other.hashes)
   proof pigeonhole(hashes, hash => hash, @hashes)
   Snapshot.new(hashes, cutoff, @ceiling)
 }

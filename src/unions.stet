@@ -1,4 +1,5 @@
-// Merges two lists of hashes that are in ascending order and have no repeats, 64 hashes at a step.
+// The union of two lists of hashes that are ascending and have no repeats. It merges them 64 hashes
+// at a step.
 //
 // Lay the next 64 of one list against the next 64 of the other, reversed. The lesser of each pair
 // are the lowest 64 of them all, and they rise and then fall, which a bitonic network can sort.

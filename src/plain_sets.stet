@@ -1,5 +1,5 @@
-// The plain versions of the set operations in merges.stet, which take one hash at a time. They're
-// proved, and only tests call them.
+// Slow, plain versions of the set operations in unions.stet and selections.stet, which take one
+// hash at a time. They're proved, and only tests call them.
 import ./hash_lists { is_ascending }
 
 spec fn all_before(first: [u64], second: [u64]) -> Bool {

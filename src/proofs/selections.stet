@@ -1,5 +1,5 @@
 // Why a block's mask chooses just the wanted hashes.
-part of merges
+part of selections
 
 proof fn flips_bit(mask: u16, k: Int) {
   require 0 <= k < block_size

@@ -1,9 +1,10 @@
-// Set operations on lists of hashes that are in ascending order and have no repeats.
+// The intersection and difference of two lists of hashes that are ascending and have no repeats.
+// Each selects some of one list's hashes. The union is in unions.stet.
 import ./hash_lists { is_ascending }
 import ./matching { block_size }
 import ./rows { width }
 
-part proofs/merges
+part proofs/selections
 
 internal fn intersection(left: [u64], right: [u64]) -> List<u64> {
   proved require is_ascending(left) and is_ascending(right)

@@ -1,10 +1,10 @@
 import ./plain
-import ./plain_merges
+import ./plain_sets
 
 fn expect_plain_answers(a: [u64], b: [u64]) {
-  expect intersection(a, b) == plain_merges.intersection(a, b)
-  expect difference(a, b) == plain_merges.difference(a, b)
-  expect difference(b, a) == plain_merges.difference(b, a)
+  expect intersection(a, b) == plain_sets.intersection(a, b)
+  expect difference(a, b) == plain_sets.difference(a, b)
+  expect difference(b, a) == plain_sets.difference(b, a)
 }
 
 test "intersections and differences agree with the plain ones" (seed: Int) {
