@@ -25,8 +25,17 @@ internal inline fn count_up_to(hashes: [u64], highest: u64) -> Size {
   base + Int(hashes[base] <= highest)
 }
 
+// A block of one list is looked for in a window of the other. A block's mask is a u16, with a bit
+// for each of its hashes.
 pub const block_size = 16
-const window_size = 32
+
+// Each level of a search halves the part of the window that's left.
+const search_levels = 5
+const window_size = 1 << search_levels
+
+// A place is always inside its window. Masking it shows the compiler that, so that a whole block's
+// lookups can be vector instructions, with no bounds checks.
+const place_mask = u32(window_size - 1)
 
 // One search has to wait for each of its levels, so this many take turns.
 const together = 2
@@ -138,11 +147,14 @@ inline fn shared_in(
 ) -> u16 {
   proved require is_ascending(window) and all_fit(block, shift) and all_fit(window, shift)
   proved require are_keys(keys, block, shift) and are_keys(window_keys, window, shift)
-  proved require every k in 0..block_size { places[k] == place_after(keys[k], window_keys, 5) }
+  proved require every k in 0..block_size {
+    places[k] == place_after(keys[k], window_keys, search_levels)
+  }
+
   claim every k in 0..block_size { has_bit(result, k) == window.has(block[k]) }
 
   prove every k in 0..block_size {
-    if window.has(block[k]) { window_keys[Int(places[k] & 31)] == keys[k] }
+    if window.has(block[k]) { window_keys[Int(places[k] & place_mask)] == keys[k] }
   } by {
     finds_key(block[k], window, window_keys, shift)
   }
@@ -161,8 +173,8 @@ inline fn mark(edit found: [u16], start: Size, size: Size, shared: u16) {
 
   spec before = found
   overlap = max(start + block_size - size, 0)
-  found[start >> 4] |= u16.wrap(u64(shared) >> (overlap & 63))
-  proof shifts_marks(before[start >> 4], shared, overlap)
+  found[start / block_size] |= u16.wrap(u64(shared) >> overlap)
+  proof shifts_marks(before[start / block_size], shared, overlap)
 }
 
 // A hash's key is its 32 bits above this many. Twice as many keys as hashes fit in a vector.
@@ -173,18 +185,23 @@ type Window = [u32; window_size]
 // For each key, finds the last one in its window that isn't higher, or else the first.
 inline fn search(keys: [Lanes; together], windows: [Window; together]) -> [Lanes; together] {
   claim every n in 0..together {
-    every k in 0..block_size { result[n][k] == place_after(keys[n][k], windows[n], 5) }
+    every k in 0..block_size {
+      result[n][k] == place_after(keys[n][k], windows[n], search_levels)
+    }
   }
 
   var places = [[u32(0); block_size]; together], probe = [u32(0); block_size]
-  for level in 0..5 {
+  for level in 0..search_levels {
     invariant every n in 0..together {
       every k in 0..block_size { places[n][k] == place_after(keys[n][k], windows[n], level) }
     }
 
     jump = u32(window_size / 2) >> level
     for n in 0..together {
-      for k in 0..block_size { probe[k] = windows[n][Int((places[n][k] | jump) & 31)] }
+      for k in 0..block_size {
+        probe[k] = windows[n][Int((places[n][k] | jump) & place_mask)]
+      }
+
       for k in 0..block_size {
         places[n][k] = if probe[k] <= keys[n][k] { places[n][k] | jump } else { places[n][k] }
       }
@@ -196,11 +213,11 @@ inline fn search(keys: [Lanes; together], windows: [Window; together]) -> [Lanes
 
 inline fn matches_at(lanes: Lanes, window: Window, places: Lanes) -> u16 {
   claim every k in 0..block_size {
-    has_bit(result, k) == (window[Int(places[k] & 31)] == lanes[k])
+    has_bit(result, k) == (window[Int(places[k] & place_mask)] == lanes[k])
   }
 
   var there = [u32(0); block_size]
-  for k in 0..block_size { there[k] = window[Int(places[k] & 31)] }
+  for k in 0..block_size { there[k] = window[Int(places[k] & place_mask)] }
   masks.bitmask_x16(k => there[k] == lanes[k])
 }
 

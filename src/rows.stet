@@ -71,9 +71,11 @@ pub spec fn chosen_from(hashes: [u64], chosen: Mask) -> [u64] {
 inline fn packed(row: Row, chosen: Mask) -> Row {
   claim result[..chosen.count_ones()] == chosen_from(row, chosen)
 
+  // Each lane is already below `width`, but the compiler can't tell that from the table. Masking it
+  // saves a bounds check for each lane, so that the loop can be one vector instruction.
   lanes = lanes_of[chosen]
   var front = [u64(0); width]
-  for k in 0..width { front[k] = row[Int(lanes[k] & 7)] }
+  for k in 0..width { front[k] = row[Int(lanes[k] & (width - 1))] }
   proof packs_first_lanes(row, chosen, front, width)
   front
 }

@@ -71,6 +71,9 @@ simd fn select(hashes: [u64], others: [u64], wanted: Wanted) -> List<u64> {
     invariant out == selected(hashes[..whole * block_size + k], others, wanted)
 
     prove matching.is_marked(chosen, whole * block_size + k) == has_bit(chosen[whole], k)
+
+    // Whether a hash is wanted can't be predicted. So each is pushed, and an unwanted one is then
+    // cut off, with no branch.
     size = out.size + Int((chosen[whole] >> k) & 1)
     out.push(hash)
     out.truncate(size)

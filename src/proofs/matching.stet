@@ -27,15 +27,15 @@ proof fn keys_fit(hashes: [u64], others: [u64], shift: Shift) {
 
 // Where one lane's search has got to after this many levels.
 spec fn place_after(key: u32, window: Window, levels: Int) -> u32 {
-  if levels <= 0 or levels > 5 { return 0 }
+  if levels <= 0 or levels > search_levels { return 0 }
   place = place_after(key, window, levels - 1)
   further = place | (u32(window_size / 2) >> (levels - 1))
-  if window[Int(further & 31)] <= key { further } else { place }
+  if window[Int(further & place_mask)] <= key { further } else { place }
 }
 
 // Each level halves the part of the window that has the last key that isn't too high.
 proof fn search_narrows(key: u32, window: Window, levels: Int) {
-  require 0 <= levels <= 5
+  require 0 <= levels <= search_levels
 
   spec place = place_after(key, window, levels)
   spec span = u32(window_size) >> levels
@@ -50,7 +50,7 @@ proof fn search_narrows(key: u32, window: Window, levels: Int) {
 }
 
 proof fn jump_adds(place: u32, levels: Int) {
-  require 1 <= levels <= 5
+  require 1 <= levels <= search_levels
 
   spec span = u32(window_size) >> (levels - 1)
   spec jump = u32(window_size / 2) >> (levels - 1)
@@ -58,7 +58,7 @@ proof fn jump_adds(place: u32, levels: Int) {
   require place & (span - 1) == 0, place < window_size
 
   claim jump == u32(window_size) >> levels and span == 2 * jump and jump >= 1 by bits
-  claim place | jump == place + jump and (place | jump) & 31 == place + jump by bits
+  claim place | jump == place + jump and (place | jump) & place_mask == place + jump by bits
   claim place & (jump - 1) == 0 and (place | jump) & (jump - 1) == 0 by bits
 }
 
@@ -66,9 +66,11 @@ proof fn finds_key(hash: u64, window: [u64], keys: Window, shift: Shift) {
   require is_ascending(window), all_fit(window, shift), are_keys(keys, window, shift)
 
   spec key = key_of(hash, shift)
-  claim if window.has(hash) { keys[Int(place_after(key, keys, 5) & 31)] == key }
+  claim if window.has(hash) {
+    keys[Int(place_after(key, keys, search_levels) & place_mask)] == key
+  }
 
-  search_narrows(key, keys, 5)
+  search_narrows(key, keys, search_levels)
 }
 
 proof fn marks_one(before: [u16], after: [u16], at: Int, is_shared: Bool) {
@@ -84,9 +86,9 @@ proof fn marks_one(before: [u16], after: [u16], at: Int, is_shared: Bool) {
 
 proof fn shifts_marks(mask: u16, shared: u16, overlap: Int) {
   require 0 <= overlap < 2 * block_size
-  claim every k in 0..16 {
-    has_bit(mask | u16.wrap(u64(shared) >> (overlap & 63)), k)
-      == (has_bit(mask, k) or (k + overlap < 16 and has_bit(shared, k + overlap)))
+  claim every k in 0..block_size {
+    has_bit(mask | u16.wrap(u64(shared) >> overlap), k)
+      == (has_bit(mask, k) or (k + overlap < block_size and has_bit(shared, k + overlap)))
   } by bits
 }
 

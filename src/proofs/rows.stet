@@ -17,7 +17,7 @@ const are_lanes_listed: Bool = every mask in 0..256 {
 
 proof fn packs_first_lanes(row: Row, chosen: Mask, front: Row, end: Int) {
   require 0 <= end <= width
-  require every k in 0..width { front[k] == row[Int(lanes_of[chosen][k] & 7)] }
+  require every k in 0..width { front[k] == row[Int(lanes_of[chosen][k] & (width - 1))] }
   claim front[..rank(chosen, end)] == chosen_from(row[..end], chosen)
 
   if end > 0 {
