@@ -27,7 +27,10 @@ pub type Capacity = Size where it >= 1
 pub type Sketch {
   queued: QueueSize = 0,
   queue_limit: QueueSize,
-  highest: u64,  // The highest hash that's below the cutoff.
+
+  // The cutoff less 1, which each visitor's hash is compared with. The cutoff itself can be 2^64,
+  // which is too large for a register or a vector's lane.
+  highest: u64,
   queue: [u64; max_queued + width],
   hashes: HashTable,
   pub readonly cutoff: Cutoff,
@@ -92,7 +95,7 @@ pub inline fn Sketch.add(edit self, visitor: u64) {
   // Whether a visitor is sampled can't be predicted. So every hash is stored, with no branch.
   hash = hash_of(visitor)
   @queue[@queued] = hash
-  @grow_queue_to(@queued + Int(hash <= @highest), proof_only([visitor]))
+  @keep_or_empty_queue(@queued + Int(hash <= @highest), proof_only([visitor]))
 }
 
 // Has the same effect as calling `add` on each visitor, and is faster.
@@ -113,7 +116,7 @@ pub simd fn Sketch.add_all(edit self, visitors: [u64]) {
     prove hashes == hashes_of(more)
     proof queues_sampled(@visits, more, @cutoff, sampled)
     size = rows.pack(edit @queue, @queued, hashes, sampled)
-    @grow_queue_to(size, proof_only(more))
+    @keep_or_empty_queue(size, proof_only(more))
     at += width
   }
 
@@ -136,7 +139,7 @@ pub fn Sketch.take_in(edit self, snapshot: Snapshot) {
     spec more = [sampling.visitor_with(hashes[at])]
     prove hashes_of(@visits + more) == hashes_of(@visits) + [hashes[at]]
     @queue[@queued] = hashes[at]
-    @grow_queue_to(@queued + 1, proof_only(more))
+    @keep_or_empty_queue(@queued + 1, proof_only(more))
     at += 1
   }
 
@@ -158,10 +161,8 @@ fn Sketch.limit_cutoff(edit self, limit: Cutoff) {
   proof samples.lower_start_is_a_limit(@visits, @capacity(), keep_all, limit)
   @max_cutoff = proof_only(min(@max_cutoff, limit))
   if limit >= @cutoff { return }
-  @cutoff = limit
-  @highest = u64(limit - 1)
-  @hashes.keep_below(limit)
-  @queued = keep_waiting(edit @queue, 0, @queued, @highest)
+  @queued =
+    lower_cutoff(edit @cutoff, edit @highest, edit @hashes, edit @queue[..@queued], 0, limit)
 }
 
 // The sampled hashes of `more` visits have been written to the queue, which now ends at `size`.
@@ -170,7 +171,9 @@ spec fn Sketch.has_queued(self, size: Int, more: [u64]) -> Bool {
     and have_between_them(@hashes, @queue[..size], sample_of(@visits + more, @cutoff))
 }
 
-inline fn Sketch.grow_queue_to(edit self, size: Int, more: ProofOnly<List<u64>>) {
+// The queue's first `size` hashes go on waiting, unless there are too many. Then they all go into
+// the table, which may lower the cutoff.
+inline fn Sketch.keep_or_empty_queue(edit self, size: Int, more: ProofOnly<List<u64>>) {
   proved require @has_queued(size, more)
   claim @cutoff <= old @cutoff and @max_cutoff == old @max_cutoff
   claim @visits == old @visits + more and @capacity() == (old self).capacity()
@@ -217,10 +220,9 @@ simd fn Sketch.empty_queue(edit self, size: Int, more: ProofOnly<List<u64>>) {
     prove @cutoff > 1 by { samples.one_hash_is_below_one(visits) }
 
     // A lower cutoff may free no slot, or may rule out the hash that didn't fit.
-    @cutoff = sampling.lowered(@cutoff)
-    @highest = u64(@cutoff - 1)
-    @hashes.keep_below(@cutoff)
-    waiting = keep_waiting(edit @queue, done, waiting, @highest)
+    lower = sampling.lowered(@cutoff)
+    waiting =
+      lower_cutoff(edit @cutoff, edit @highest, edit @hashes, edit @queue[..waiting], done, lower)
   }
 
   proof hash_lists.subset_is_no_larger(sample_of(visits, @cutoff), @hashes.held())
@@ -229,14 +231,43 @@ simd fn Sketch.empty_queue(edit self, size: Int, more: ProofOnly<List<u64>>) {
   @visits = proof_only(visits)
 }
 
-// Moves the hashes in `from..to` that are still sampled to the front, and returns their number.
-inline fn keep_waiting(edit queue: [u64], from: Int, to: Int, highest: u64) -> Int {
-  proved require 0 <= from <= to <= queue.size
-  claim 0 <= result <= to - from
-  claim queue[..result] == (old queue)[from..to].filter(hash => hash <= highest)
+// Lowers a sketch's cutoff, and discards the hashes that it rules out. Those that wait in
+// `queue[from..]` and are still sampled move to its front, and it returns their number.
+//
+// It takes fields and not a Sketch, since a sketch's claims don't hold while its cutoff is falling.
+inline fn lower_cutoff(
+  edit cutoff: Cutoff,
+  edit highest: u64,
+  edit hashes: HashTable,
+  edit queue: [u64],
+  from: Size,
+  lower: Cutoff,
+) -> Int {
+  proved require from <= queue.size
+  claim cutoff == lower and highest == lower - 1
+  claim hashes.size <= old hashes.size and hashes.capacity == old hashes.capacity
+  claim every hash: u64 {
+    hashes.held().has(hash) == (hash < lower and (old hashes).held().has(hash))
+  }
+
+  claim 0 <= result <= queue.size - from
+  claim every hash: u64 {
+    queue[..result].has(hash) == (hash < lower and (old queue)[from..].has(hash))
+  }
+
+  cutoff = lower
+  highest = u64(lower - 1)
+  hashes.keep_below(lower)
+  keep_waiting(edit queue, from, highest)
+}
+
+inline fn keep_waiting(edit queue: [u64], from: Size, highest: u64) -> Int {
+  proved require from <= queue.size
+  claim 0 <= result <= queue.size - from
+  claim queue[..result] == (old queue)[from..].filter(hash => hash <= highest)
 
   var kept = 0
-  for at in from..to {
+  for at in from..queue.size {
     invariant 0 <= kept <= at - from and queue[at..] == (old queue)[at..]
 
     hash = queue[at]
