@@ -1,5 +1,5 @@
 import random
-import ./plain { overlapping_lists }
+import /tests/helpers/chosen_hashes { overlapping_lists }
 
 fn expect_right_counts(lists: [List<u64>], hashes: [u64]) {
   var index = HashIndex.new(lists.map(list => list[..]))

@@ -1,4 +1,4 @@
-import ./plain { visitor_with_hash }
+import /tests/helpers/chosen_hashes { visitor_with_hash }
 
 test "a hash can be undone, so no two visitors share one" (visitor: u64) {
   expect visitor_with_hash(hash_of(visitor)) == visitor

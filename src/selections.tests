@@ -1,5 +1,5 @@
-import ./plain
 import ./plain_sets
+import /tests/helpers/chosen_hashes { overlapping_lists }
 
 fn expect_plain_answers(a: [u64], b: [u64]) {
   expect intersection(a, b) == plain_sets.intersection(a, b)
@@ -8,7 +8,7 @@ fn expect_plain_answers(a: [u64], b: [u64]) {
 }
 
 test "intersections and differences agree with the plain ones" (seed: Int) {
-  (a, b) = plain.overlapping_lists(seed)
+  (a, b) = overlapping_lists(seed)
   expect_plain_answers(a, b)
 }
 

@@ -1,6 +1,7 @@
 import random
 import sim
-import ./plain { Sample, SmallCapacity, Visit, visitor_with_hash }
+import /tests/helpers/chosen_hashes { Visit, visitor_with_hash }
+import /tests/helpers/sample_model { Sample, SmallCapacity }
 
 fn Sketch.sample(self) -> Sample { Sample { hashes: @snapshot().hashes, cutoff: @cutoff } }
 
@@ -9,7 +10,7 @@ test "a sketch agrees with the model after each visit" (capacity: SmallCapacity,
   for visit in visits {
     sketch.add(visitor_with_hash(visit.hash()))
     seen.push_unique(visit.hash())
-    expect sketch.sample() == plain.sample(seen, capacity)
+    expect sketch.sample() == sample_model.sample(seen, capacity)
     expect (sketch.estimate().quality is :exact) == (seen.size <= capacity)
   }
 }
@@ -45,7 +46,7 @@ test "a full-sized sketch agrees with the model after many rebuilds" {
   visitors = List.filled_by(100_000, i => u64(i % 60_000))
   var sketch = Sketch.new()
   for visitor in visitors { sketch.add(visitor) }
-  expect sketch.sample() == plain.sample(visitors.map(visitor => hash_of(visitor)), 4096)
+  expect sketch.sample() == sample_model.sample(visitors.map(visitor => hash_of(visitor)), 4096)
 }
 
 test "the smallest hashes of all take the cutoff down to 1, and no further" {
@@ -62,7 +63,8 @@ test "batches agree with the model" (capacity: SmallCapacity, visits: [Visit], o
   var sketch = Sketch.new(capacity)
   for _ in 0..2 {
     sketch.add_all(visitors)
-    expect sketch.sample() == plain.sample(visitors.map(visitor => hash_of(visitor)), capacity)
+    expect sketch.sample()
+      == sample_model.sample(visitors.map(visitor => hash_of(visitor)), capacity)
   }
 }
 
@@ -90,7 +92,7 @@ test "waiting hashes can't be noticed, however visits and batches are mixed" (se
     }
 
     seen.extend(visitors.map(visitor => hash_of(visitor)))
-    expected = plain.sample(seen, capacity)
+    expected = sample_model.sample(seen, capacity)
     expect sketch.sample() == expected
     expect sketch.estimate() == estimates.from_samples(expected.hashes.size, expected.cutoff)
   }

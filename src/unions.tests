@@ -1,8 +1,8 @@
-import ./plain
 import ./plain_sets
+import /tests/helpers/chosen_hashes { overlapping_lists }
 
 test "a union agrees with the plain one" (seed: Int) {
-  (a, b) = plain.overlapping_lists(seed)
+  (a, b) = overlapping_lists(seed)
   expect union(a, b) == plain_sets.union(a, b)
   expect union(b, a) == plain_sets.union(a, b)
 }

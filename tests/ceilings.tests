@@ -1,7 +1,7 @@
 // No figure is above the most visitors that its audience can have.
 import audience { Snapshot }
-import ./campaigns { Campaign, flyer, seen_by, wide }
-import ./known { Step, made_from, plain_estimate }
+import ./helpers/audience_model { Step, made_from, plain_estimate }
+import ./helpers/campaigns { Campaign, flyer, seen_by, wide }
 
 test "no more of a newsletter's readers saw the video than it has" {
   (newsletter, video) = (seen_by(0, 1000), seen_by(0, 20_000))

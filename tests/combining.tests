@@ -1,5 +1,5 @@
 import audience { Sketch, Snapshot }
-import ./campaigns { Campaign, seen_by }
+import ./helpers/campaigns { Campaign, seen_by }
 
 fn expect_sample(snapshot: Snapshot, everyone: Set<u64>, cutoff: i128) {
   expect snapshot.cutoff == cutoff

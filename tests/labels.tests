@@ -1,6 +1,6 @@
 import audience { Label, LabelTooLong, Sketch, Snapshot, shortlist }
-import ./campaigns { Campaign, seen_by }
-import ./known { Step, made_from }
+import ./helpers/audience_model { Step, made_from }
+import ./helpers/campaigns { Campaign, seen_by }
 
 fn newsletter() -> Snapshot { seen_by(0, 1000) }
 

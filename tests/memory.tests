@@ -1,7 +1,7 @@
 import audience { Sketch, Snapshot, shortlist }
 import random
 import tasks
-import ./campaigns { seen_by }
+import ./helpers/campaigns { seen_by }
 
 test "unions of a month's overlapping days can be kept in little memory" {
   days = List.filled_by(30, day => seen_by(day, day + 1000))

@@ -1,7 +1,7 @@
 // Compares the error ranges of shortlists, trimmed snapshots and roll-ups with the true counts.
 import audience { Capacity, Estimate, Sketch, Snapshot, shortlist }
 import random
-import ./campaigns { seen_by }
+import ./helpers/campaigns { seen_by }
 
 fn is_inside(truth: Int, estimate: Estimate) -> Bool { estimate.low <= F64(truth) <= estimate.high }
 

@@ -1,8 +1,8 @@
 import audience { LoadError, Snapshot }
 import crc
 import sim
-import ./campaigns { Campaign, seen_by }
-import ./known { Step, made_from }
+import ./helpers/audience_model { Step, made_from }
+import ./helpers/campaigns { Campaign, seen_by }
 
 // Writes any fields under a good checksum, as another tool would from README.md.
 data Fields {

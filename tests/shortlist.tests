@@ -1,8 +1,8 @@
 import audience { Estimate, Pick, Sketch, Snapshot, shortlist }
 import random
 import ../src/estimates { Luck }
-import ./campaigns { Campaign, flyer, seen_by, wide }
-import ./known { Known, Step, made_from, plain_estimate }
+import ./helpers/audience_model { Modelled, Step, made_from, plain_estimate }
+import ./helpers/campaigns { Campaign, flyer, seen_by, wide }
 
 // Measures every campaign in every round, by the public set operations.
 fn plain_shortlist(offered: [Snapshot], count: Int) -> List<Pick> {
@@ -193,7 +193,7 @@ test "at one cutoff, the reach never falls, and the gains add up to it unless on
 test "a shortlist that stops early has reached everyone" (all: [Campaign], steps: [Step]) {
   offered = made_from(all, steps).last_items(8)
   picks = shortlist(offered.map(made => made.snapshot), 9)
-  reached = Known.union_of(picks.map(pick => offered[pick.campaign]))
+  reached = Modelled.union_of(picks.map(pick => offered[pick.campaign]))
   for campaign in offered { expect reached.everyone.has_all(campaign.everyone) }
 }
 

@@ -1,10 +1,11 @@
 import audience { Sketch, Snapshot }
 import random
 import ../src/estimates
-import ../src/plain { Sample, SmallCapacity, Visit, visitor_with_hash }
 import ../src/sampling { hash_of }
-import ./campaigns { Campaign, seen_by, sketch_of, wide }
-import ./known { Step, made_from }
+import ./helpers/audience_model { Step, made_from }
+import ./helpers/campaigns { Campaign, seen_by, sketch_of, wide }
+import ./helpers/chosen_hashes { Visit, visitor_with_hash }
+import ./helpers/sample_model { Sample, SmallCapacity }
 
 test "30 saved days roll up to the same bytes as one sketch of the month, or their trimmed union" {
   saved = List.filled_by(30, day => seen_by(10_000 * day, 10_000 * day + 15_000).save())
@@ -101,18 +102,18 @@ test "a sketch agrees with the model, in any order and with any repeats" (
   rng.shuffle(edit retried)
   var ends = List<Snapshot>()
   for order in [events, retried] {
-    var sketch = Sketch.new(capacity), model = plain.sample([], capacity)
+    var sketch = Sketch.new(capacity), model = sample_model.sample([], capacity)
     for event in order {
       match event {
         :visit(visit) => {
           sketch.add(visitor_with_hash(visit.hash()))
-          model = plain.sample(model.hashes + [visit.hash()], capacity, model.cutoff)
+          model = sample_model.sample(model.hashes + [visit.hash()], capacity, model.cutoff)
         }
         :snapshot(at) => {
           taken = made[at % made.size].snapshot
           sketch.take_in(taken)
           lower = min(model.cutoff, taken.cutoff)
-          model = plain.sample(model.hashes + taken.hashes, capacity, lower)
+          model = sample_model.sample(model.hashes + taken.hashes, capacity, lower)
         }
       }
 
@@ -147,6 +148,6 @@ test "however visits are split, their roll-up is a sketch of them all" (seed: In
     }
 
     seen.extend(visitors.map(visitor => hash_of(visitor)))
-    expect_sample(total, plain.sample(seen, capacity))
+    expect_sample(total, sample_model.sample(seen, capacity))
   }
 }

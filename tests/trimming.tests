@@ -1,6 +1,6 @@
-import ../src/plain { Sample, SmallCapacity }
-import ./campaigns { Campaign, seen_by }
-import ./known { Step, made_from }
+import ./helpers/audience_model { Step, made_from }
+import ./helpers/campaigns { Campaign, seen_by }
+import ./helpers/sample_model { Sample, SmallCapacity }
 
 test "a trimmed newsletter keeps its ceiling, and is exact until its cutoff falls" {
   (max_hashes, expected, samples) = each(
@@ -18,7 +18,7 @@ test "a trimmed newsletter keeps its ceiling, and is exact until its cutoff fall
 test "trimming agrees with the model" (all: [Campaign], steps: [Step], max_hashes: SmallCapacity) {
   for made in made_from(all, steps) {
     (whole, trimmed) = (made.snapshot, made.snapshot.trimmed(max_hashes))
-    expected = plain.sample(whole.hashes, max_hashes, start: whole.cutoff)
+    expected = sample_model.sample(whole.hashes, max_hashes, start: whole.cutoff)
     expect Sample { hashes: trimmed.hashes, cutoff: trimmed.cutoff } == expected
     expect trimmed.ceiling == whole.ceiling
     expect (trimmed == whole) == (whole.hashes.size <= max_hashes)

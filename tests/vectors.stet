@@ -2,7 +2,7 @@
 import audience { Sketch, Snapshot }
 import random
 
-// Undoes the package's hash. A build can't import the copy in src/plain.tests.
+// Undoes the package's hash. A build can't import the copy in tests/helpers/chosen_hashes.tests.
 fn visitor_with_hash(hash: u64) -> u64 {
   var n = (hash ^ (hash >> 31) ^ (hash >> 62)) *% 0x3196_42b2_d24d_8ec3
   n = (n ^ (n >> 27) ^ (n >> 54)) *% 0x96de_1b17_3f11_9089

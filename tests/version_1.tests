@@ -1,9 +1,9 @@
 // Callers keep bytes like these, so they must always load. If a test here fails, mend the code.
 // Another tool wrote them, from the layout in README.md.
 import audience { Snapshot }
-import codec
 import crc
-import ./campaigns { seen_by }
+import ./helpers/campaigns { seen_by }
+import ./helpers/hex { from_hex }
 
 const empty = "415544534e415001 0000000000000000 ffffffffffffffff 0000000000000000 ee87b600"
 
@@ -21,10 +21,6 @@ const trimmed = """
   415544534e415001 0200000000000000 ffffbfac14df9b00 e803000000000000
   4936e3339ed71d00 1675c37c62f15600 a191c3d9
   """
-
-pub fn from_hex(hex: Str) -> List<u8> {
-  codec.from_hex(hex.words().list().join("")) else panic("it's hex")
-}
 
 // This also catches a change of hash, after which old and new visits wouldn't match.
 test "bytes of version 1 load as the same visitors would be counted today" {

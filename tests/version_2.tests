@@ -1,8 +1,8 @@
 // Callers keep bytes like these, so they must always load. If a test here fails, mend the code.
 // Another tool wrote them, from the layout in README.md.
 import audience { Snapshot }
-import ./campaigns { seen_by }
-import ./version_1 { from_hex }
+import ./helpers/campaigns { seen_by }
+import ./helpers/hex { from_hex }
 
 const empty = """
   415544534e415002 0000000000000000 ffffffffffffffff 0000000000000000

@@ -1,4 +1,4 @@
-// Helpers and slow, obvious models that the tests share.
+// Lets a test choose or generate hashes, and the visitors who have them.
 import random
 
 // Undoes the package's hash, so that a test can choose the hashes that a sketch sees.
@@ -8,8 +8,6 @@ pub fn visitor_with_hash(hash: u64) -> u64 {
   n = n ^ (n >> 30) ^ (n >> 60)
   (n -% 0x243f_6a88_85a3_08d3) *% 0xf1de_83e1_9937_733d
 }
-
-pub type SmallCapacity = Int where 1 <= it <= 12
 
 // A test's visitor, by its hash. These repeat often, and reach both ends of the range.
 pub type Visit = spread(u8) | least(u8) | greatest(u8) | anywhere(u64)
@@ -21,16 +19,6 @@ pub fn Visit.hash(self) -> u64 {
     :greatest(n) => u64.max_value() - n
     :anywhere(hash) => hash
   }
-}
-
-pub data Sample { hashes: List<u64>, cutoff: i128 }
-
-// What a sketch should hold: the hashes below the first cutoff at which they all fit.
-pub fn sample(hashes: [u64], capacity: Int, start: i128 = 1 << 64) -> Sample {
-  distinct = Set.of(hashes).keys().sorted()
-  var cutoff = start
-  while distinct.count(hash => hash < cutoff) > capacity { cutoff = cutoff * 3 / 4 }
-  Sample { hashes: distinct.filter(hash => hash < cutoff), cutoff }
 }
 
 // Two ascending lists that overlap by any amount. Their lengths fall on both sides of a block's,

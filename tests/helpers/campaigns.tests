@@ -1,6 +1,7 @@
 // Builds the campaigns that the tests of the public interface use.
 import audience { Capacity, Sketch, Snapshot }
-import ../src/plain { SmallCapacity, Visit, visitor_with_hash }
+import ./chosen_hashes { Visit, visitor_with_hash }
+import ./sample_model { SmallCapacity }
 
 // A generated campaign. Unlike its sketch, it remembers everyone.
 pub data Campaign { visits: List<Visit>, capacity: SmallCapacity }
