@@ -1,16 +1,14 @@
 import random
 import sim
 import /tests/helpers/chosen_hashes { Visit, visitor_with_hash }
-import /tests/helpers/sample_model { Sample, SmallCapacity }
-
-fn Sketch.sample(self) -> Sample { Sample { hashes: @snapshot().hashes, cutoff: @cutoff } }
+import /tests/helpers/sample_model { Sample, SmallCapacity, expect_sketch_holds }
 
 test "a sketch agrees with the model after each visit" (capacity: SmallCapacity, visits: [Visit]) {
   var sketch = Sketch.new(capacity), seen = List<u64>()
   for visit in visits {
     sketch.add(visitor_with_hash(visit.hash()))
     seen.push_unique(visit.hash())
-    expect sketch.sample() == sample_model.sample(seen, capacity)
+    expect_sketch_holds(sketch, Sample.that_fits(seen, capacity))
     expect (sketch.estimate().quality is :exact) == (seen.size <= capacity)
   }
 }
@@ -34,10 +32,10 @@ test "seeing a visitor again changes nothing" (capacity: SmallCapacity, visits: 
   var sketch = Sketch.new(capacity)
   for at, visitor in visitors {
     sketch.add(visitor)
-    before = (sketch.sample(), sketch.estimate())
+    before = (sketch.snapshot(), sketch.cutoff, sketch.estimate())
     for earlier in visitors[..at + 1] {
       sketch.add(earlier)
-      expect (sketch.sample(), sketch.estimate()) == before
+      expect (sketch.snapshot(), sketch.cutoff, sketch.estimate()) == before
     }
   }
 }
@@ -46,13 +44,13 @@ test "a full-sized sketch agrees with the model after many rebuilds" {
   visitors = List.filled_by(100_000, i => u64(i % 60_000))
   var sketch = Sketch.new()
   for visitor in visitors { sketch.add(visitor) }
-  expect sketch.sample() == sample_model.sample(visitors.map(visitor => hash_of(visitor)), 4096)
+  expect_sketch_holds(sketch, Sample.that_fits(visitors.map(visitor => hash_of(visitor)), 4096))
 }
 
 test "the smallest hashes of all take the cutoff down to 1, and no further" {
   var sketch = Sketch.new(1)
   for hash in [3, 2, 1, 0, 1] { sketch.add(visitor_with_hash(u64(hash))) }
-  expect sketch.sample() == Sample { hashes: [0], cutoff: 1 }
+  expect_sketch_holds(sketch, Sample { hashes: [0], cutoff: 1 })
   expect sketch.estimate().quality is :unreliable
 }
 
@@ -60,11 +58,11 @@ test "batches agree with the model" (capacity: SmallCapacity, visits: [Visit], o
   // The generated visits come first and last, to be both in a whole block and in what's left over.
   chosen = visits.map(visit => visitor_with_hash(visit.hash()))
   visitors = chosen + List.filled_by(others, i => u64(i)) + chosen
+  expected = Sample.that_fits(visitors.map(visitor => hash_of(visitor)), capacity)
   var sketch = Sketch.new(capacity)
   for _ in 0..2 {
     sketch.add_all(visitors)
-    expect sketch.sample()
-      == sample_model.sample(visitors.map(visitor => hash_of(visitor)), capacity)
+    expect_sketch_holds(sketch, expected)
   }
 }
 
@@ -92,9 +90,8 @@ test "waiting hashes can't be noticed, however visits and batches are mixed" (se
     }
 
     seen.extend(visitors.map(visitor => hash_of(visitor)))
-    expected = sample_model.sample(seen, capacity)
-    expect sketch.sample() == expected
-    expect sketch.estimate() == estimates.from_samples(expected.hashes.size, expected.cutoff)
+    expected = Sample.that_fits(seen, capacity)
+    expect_sketch_holds(sketch, expected)
   }
 }
 

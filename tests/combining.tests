@@ -1,24 +1,21 @@
 import audience { Sketch, Snapshot }
 import ./helpers/campaigns { Campaign, seen_by }
-
-fn expect_sample(snapshot: Snapshot, everyone: Set<u64>, cutoff: i128) {
-  expect snapshot.cutoff == cutoff
-  expect snapshot.hashes == everyone.keys().filter(hash => hash < cutoff).sorted()
-}
+import ./helpers/sample_model { Sample, expect_snapshot_holds }
 
 test "a combination samples the true set at the lower cutoff" (one: Campaign, two: Campaign) {
   (a, b) = (one.snapshot(), two.snapshot())
+  (in_a, in_b) = (one.hashes(), two.hashes())
   cutoff = min(a.cutoff, b.cutoff)
-  expect_sample(a.union(b), one.hashes().union(two.hashes()), cutoff)
-  expect_sample(a.intersection(b), one.hashes().intersection(two.hashes()), cutoff)
-  expect_sample(a.difference(b), one.hashes().difference(two.hashes()), cutoff)
+  expect_snapshot_holds(a.union(b), Sample.below(in_a.union(in_b), cutoff))
+  expect_snapshot_holds(a.intersection(b), Sample.below(in_a.intersection(in_b), cutoff))
+  expect_snapshot_holds(a.difference(b), Sample.below(in_a.difference(in_b), cutoff))
 }
 
 test "combinations can be combined again" (one: Campaign, two: Campaign, three: Campaign) {
   (a, b, c) = (one.snapshot(), two.snapshot(), three.snapshot())
   everyone = one.hashes().union(two.hashes()).difference(two.hashes().intersection(three.hashes()))
   cutoff = min(a.cutoff, min(b.cutoff, c.cutoff))
-  expect_sample(a.union(b).difference(b.intersection(c)), everyone, cutoff)
+  expect_snapshot_holds(a.union(b).difference(b.intersection(c)), Sample.below(everyone, cutoff))
 }
 
 test "a union of many samples them all at the lowest cutoff" (all: [Campaign]) {
@@ -28,7 +25,10 @@ test "a union of many samples them all at the lowest cutoff" (all: [Campaign]) {
     cutoff = min(cutoff, campaign.snapshot().cutoff)
   }
 
-  expect_sample(Snapshot.union_of(all.map(campaign => campaign.snapshot())), everyone, cutoff)
+  expect_snapshot_holds(
+    Snapshot.union_of(all.map(campaign => campaign.snapshot())),
+    Sample.below(everyone, cutoff),
+  )
 }
 
 test "exact sketches combine exactly, even beyond their capacity" {

@@ -1,11 +1,10 @@
 import audience { Sketch, Snapshot }
 import random
-import ../src/estimates
 import ../src/sampling { hash_of }
 import ./helpers/audience_model { Step, made_from }
 import ./helpers/campaigns { Campaign, seen_by, sketch_of, wide }
 import ./helpers/chosen_hashes { Visit, visitor_with_hash }
-import ./helpers/sample_model { Sample, SmallCapacity }
+import ./helpers/sample_model { Sample, SmallCapacity, expect_sketch_holds }
 
 test "30 saved days roll up to the same bytes as one sketch of the month, or their trimmed union" {
   saved = List.filled_by(30, day => seen_by(10_000 * day, 10_000 * day + 15_000).save())
@@ -102,33 +101,28 @@ test "a sketch agrees with the model, in any order and with any repeats" (
   rng.shuffle(edit retried)
   var ends = List<Snapshot>()
   for order in [events, retried] {
-    var sketch = Sketch.new(capacity), model = sample_model.sample([], capacity)
+    var sketch = Sketch.new(capacity), model = Sample.that_fits([], capacity)
     for event in order {
       match event {
         :visit(visit) => {
           sketch.add(visitor_with_hash(visit.hash()))
-          model = sample_model.sample(model.hashes + [visit.hash()], capacity, model.cutoff)
+          model = Sample.that_fits(model.hashes + [visit.hash()], capacity, model.cutoff)
         }
         :snapshot(at) => {
           taken = made[at % made.size].snapshot
           sketch.take_in(taken)
           lower = min(model.cutoff, taken.cutoff)
-          model = sample_model.sample(model.hashes + taken.hashes, capacity, lower)
+          model = Sample.that_fits(model.hashes + taken.hashes, capacity, lower)
         }
       }
 
-      expect_sample(sketch, model)
+      expect_sketch_holds(sketch, model)
     }
 
     ends.push(sketch.snapshot())
   }
 
   expect ends[0] == ends[1]
-}
-
-fn expect_sample(sketch: Sketch, expected: Sample) {
-  expect Sample { hashes: sketch.snapshot().hashes, cutoff: sketch.cutoff } == expected
-  expect sketch.estimate() == estimates.from_samples(expected.hashes.size, expected.cutoff)
 }
 
 // These capacities are on both sides of the queue's, and visits wait in it as snapshots come in.
@@ -148,6 +142,6 @@ test "however visits are split, their roll-up is a sketch of them all" (seed: In
     }
 
     seen.extend(visitors.map(visitor => hash_of(visitor)))
-    expect_sample(total, sample_model.sample(seen, capacity))
+    expect_sketch_holds(total, Sample.that_fits(seen, capacity))
   }
 }

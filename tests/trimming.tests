@@ -1,6 +1,6 @@
 import ./helpers/audience_model { Step, made_from }
 import ./helpers/campaigns { Campaign, seen_by }
-import ./helpers/sample_model { Sample, SmallCapacity }
+import ./helpers/sample_model { Sample, SmallCapacity, expect_snapshot_holds }
 
 test "a trimmed newsletter keeps its ceiling, and is exact until its cutoff falls" {
   (max_hashes, expected, samples) = each(
@@ -18,8 +18,8 @@ test "a trimmed newsletter keeps its ceiling, and is exact until its cutoff fall
 test "trimming agrees with the model" (all: [Campaign], steps: [Step], max_hashes: SmallCapacity) {
   for made in made_from(all, steps) {
     (whole, trimmed) = (made.snapshot, made.snapshot.trimmed(max_hashes))
-    expected = sample_model.sample(whole.hashes, max_hashes, start: whole.cutoff)
-    expect Sample { hashes: trimmed.hashes, cutoff: trimmed.cutoff } == expected
+    expected = Sample.that_fits(whole.hashes, max_hashes, start: whole.cutoff)
+    expect_snapshot_holds(trimmed, expected)
     expect trimmed.ceiling == whole.ceiling
     expect (trimmed == whole) == (whole.hashes.size <= max_hashes)
   }
@@ -28,6 +28,6 @@ test "trimming agrees with the model" (all: [Campaign], steps: [Step], max_hashe
 test "trimming the smallest hashes of all takes the cutoff down to 1, and no further" {
   campaign = Campaign { visits: [:least(0), :least(1), :least(2)], capacity: 3 }
   trimmed = campaign.snapshot().trimmed(1)
-  expect trimmed.hashes == [0] and trimmed.cutoff == 1
+  expect_snapshot_holds(trimmed, Sample { hashes: [0], cutoff: 1 })
   expect "{trimmed.estimate()}" == "about 3 (3 to 3, unreliable)"
 }
