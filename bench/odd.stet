@@ -2,7 +2,7 @@
 import audience { Sketch, Snapshot }
 import extra/timing
 
-fn seen_by(from: Int, to: Int, capacity: Int = 4096) -> Sketch {
+fn sketch_of(from: Int, to: Int, capacity: Int = 4096) -> Sketch {
   var sketch = Sketch.new(capacity)
   for visitor in from..to { sketch.add(u64(visitor)) }
   sketch
@@ -35,17 +35,17 @@ fn pairs_of(make: fn(Int) -> (Sketch, Sketch)) -> timing.Inputs<(Snapshot, Snaps
 fn main() {
   firsts = timing.inputs(List.filled_by(16, n => n * 10_000_000))
   shapes = [
-    ("5 and 5", pairs_of(n => (seen_by(n, n + 5), seen_by(n + 3, n + 8)))),
-    ("5 and 4,000", pairs_of(n => (seen_by(n, n + 5), seen_by(n + 3, n + 4003)))),
-    ("the same 4,000", pairs_of(n => (seen_by(n, n + 4000), seen_by(n, n + 4000)))),
+    ("5 and 5", pairs_of(n => (sketch_of(n, n + 5), sketch_of(n + 3, n + 8)))),
+    ("5 and 4,000", pairs_of(n => (sketch_of(n, n + 5), sketch_of(n + 3, n + 4003)))),
+    ("the same 4,000", pairs_of(n => (sketch_of(n, n + 4000), sketch_of(n, n + 4000)))),
     (
       "200,000 each",
-      pairs_of(n => (seen_by(n, n + 200_000, 1 << 18), seen_by(n + 9, n + 200_009, 1 << 18))),
+      pairs_of(n => (sketch_of(n, n + 200_000, 1 << 18), sketch_of(n + 9, n + 200_009, 1 << 18))),
     ),
   ]
 
   report = timing.run(timing.Options { rounds: 10, time_per_case: 200ms }, (edit bench) => {
-    bench.time("20 visitors, capacity 8", firsts, n => seen_by(n, n + 20, 8).snapshot().hashes)
+    bench.time("20 visitors, capacity 8", firsts, n => sketch_of(n, n + 20, 8).snapshot().hashes)
     bench.time("estimate after each visit", firsts, n => estimate_after_each_visit(n))
     bench.time("repeats in a full table", firsts, n => repeats_in_a_full_table(n))
     for (name, pairs) in shapes {

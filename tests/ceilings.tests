@@ -1,23 +1,22 @@
 // No figure is above the most visitors that its audience can have.
 import audience { Snapshot }
 import ./helpers/audience_model { Step, made_from, plain_estimate }
-import ./helpers/campaigns { Campaign, flyer, seen_by, wide }
+import ./helpers/campaigns { Campaign, flyer, newsletter, seen_by, video, wide }
 
 test "no more of a newsletter's readers saw the video than it has" {
-  (newsletter, video) = (seen_by(0, 1000), seen_by(0, 20_000))
-  for both in [newsletter.intersection(video), video.intersection(newsletter)] {
+  for both in [newsletter().intersection(video()), video().intersection(newsletter())] {
     expect "{both.estimate()}" == "about 1000 (930 to 1000)"
     expect both.estimate().samples == 189
   }
 
-  expect "{video.difference(newsletter).estimate()}" == "about 18693 (18123 to 19281)"
-  expect "{video.union(newsletter).estimate()}" == "about 19755 (19169 to 20360)"
+  expect "{video().difference(newsletter()).estimate()}" == "about 18693 (18123 to 19281)"
+  expect "{video().union(newsletter()).estimate()}" == "about 19755 (19169 to 20360)"
 }
 
 test "no part of an empty campaign has anyone" {
-  (empty, video) = (seen_by(0, 0), seen_by(0, 20_000))
-  expect "{empty.intersection(video).estimate()}" == "about 0 (0 to 0, unreliable)"
-  expect "{empty.difference(video).estimate()}" == "about 0 (0 to 0, unreliable)"
+  empty = seen_by(0, 0)
+  expect "{empty.intersection(video()).estimate()}" == "about 0 (0 to 0, unreliable)"
+  expect "{empty.difference(video()).estimate()}" == "about 0 (0 to 0, unreliable)"
 }
 
 test "a low is cut too, and the samples and quality stay" {
@@ -55,10 +54,10 @@ test "however an audience was made, it's cut to its ceiling" (all: [Campaign], s
 }
 
 test "a ceiling can narrow a range to one wrong number, which stays unreliable" {
-  video = seen_by(0, 50_000)
-  newsletter = seen_by(43_000, 43_950).union(seen_by(50_000, 50_050))
+  viewers = seen_by(0, 50_000)
+  readers = seen_by(43_000, 43_950).union(seen_by(50_000, 50_050))
   (both, missed) =
-    (video.intersection(newsletter).estimate(), newsletter.difference(video).estimate())
+    (viewers.intersection(readers).estimate(), readers.difference(viewers).estimate())
   expect "{both}" == "about 1000 (1000 to 1000, unreliable)" and both.samples == 93
   expect "{missed}" == "about 40 (10 to 123, unreliable)" and missed.samples == 3
 }

@@ -1,5 +1,5 @@
 import audience { Sketch, Snapshot }
-import ./helpers/campaigns { Campaign, seen_by }
+import ./helpers/campaigns { Campaign, newsletter, seen_by }
 import ./helpers/sample_model { Sample, expect_snapshot_holds }
 
 test "a combination samples the true set at the lower cutoff" (one: Campaign, two: Campaign) {
@@ -41,7 +41,7 @@ test "exact sketches combine exactly, even beyond their capacity" {
 }
 
 test "a visitor whose hash was discarded isn't said to have missed the campaign" {
-  missed = seen_by(0, 1000).difference(seen_by(0, 100_000)).estimate()
+  missed = newsletter().difference(seen_by(0, 100_000)).estimate()
   expect missed.visitors == 0.0 and missed.high > 0.0 and missed.quality is :unreliable
 }
 

@@ -1,10 +1,6 @@
 import audience { Label, LabelTooLong, Sketch, Snapshot, shortlist }
 import ./helpers/audience_model { Step, made_from }
-import ./helpers/campaigns { Campaign, seen_by }
-
-fn newsletter() -> Snapshot { seen_by(0, 1000) }
-
-fn video() -> Snapshot { seen_by(0, 20_000) }
+import ./helpers/campaigns { Campaign, newsletter, seen_by, video }
 
 test "a new label replaces the old, and nothing else" (campaign: Campaign, a: Label, b: Label) {
   bare = campaign.snapshot()

@@ -1,7 +1,7 @@
 import audience { Sketch, Snapshot, shortlist }
 import random
 import tasks
-import ./helpers/campaigns { seen_by }
+import ./helpers/campaigns { seen_by, sketch_of }
 
 test "unions of a month's overlapping days can be kept in little memory" {
   days = List.filled_by(30, day => seen_by(day, day + 1000))
@@ -50,9 +50,7 @@ test "any snapshot takes at most 16 bytes for each of its hashes, and 1 KB more"
     seen_by(day * drift, day * drift + people, 1 << rng.between(4, 12))
   })
 
-  var sketch = Sketch.new(1 << rng.below(10))
-  for visitor in 0..people { sketch.add(u64(visitor)) }
-
+  sketch = sketch_of(0, people, 1 << rng.below(10))
   kept = 32
   working_bytes = 32 * days.sum(day => day.hashes.size)
   for source in Source.all {

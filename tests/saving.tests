@@ -2,7 +2,7 @@ import audience { LoadError, Snapshot }
 import crc
 import sim
 import ./helpers/audience_model { Step, made_from }
-import ./helpers/campaigns { Campaign, seen_by }
+import ./helpers/campaigns { Campaign, newsletter, seen_by, video }
 
 // Writes any fields under a good checksum, as another tool would from README.md.
 data Fields {
@@ -34,13 +34,13 @@ fn Fields.bytes(self) -> List<u8> {
 fn with_checksum(bytes: [u8]) -> List<u8> { concat([bytes, crc.crc32(0, bytes).le_bytes()]) }
 
 test "a campaign or a combination loads with the same answers" {
-  (empty, newsletter, video) = (seen_by(0, 0), seen_by(0, 1000), seen_by(0, 20_000))
+  empty = seen_by(0, 0)
   cases: List<(Snapshot, Str, Int?)> = [
-    (newsletter, "exactly 1000", 1000),
-    (video, "about 19755 (19169 to 20360)", none),
-    (newsletter.intersection(video), "about 1000 (930 to 1000)", 1000),
+    (newsletter(), "exactly 1000", 1000),
+    (video(), "about 19755 (19169 to 20360)", none),
+    (newsletter().intersection(video()), "about 1000 (930 to 1000)", 1000),
     (empty, "exactly 0", 0),
-    (empty.intersection(video), "about 0 (0 to 0, unreliable)", 0),
+    (empty.intersection(video()), "about 0 (0 to 0, unreliable)", 0),
   ]
 
   for (snapshot, expected, ceiling) in cases {
@@ -49,8 +49,8 @@ test "a campaign or a combination loads with the same answers" {
     expect "{loaded.estimate()}" == expected and loaded.ceiling == ceiling
   }
 
-  expect newsletter.save().size == 8036
-  expect Snapshot.load(newsletter.intersection(video).save()).estimate().samples == 189
+  expect newsletter().save().size == 8036
+  expect Snapshot.load(newsletter().intersection(video()).save()).estimate().samples == 189
 }
 
 test "any audience is saved in the layout, and loads as it was" (all: [Campaign], steps: [Step]) {
@@ -71,7 +71,7 @@ test "each refusal has its own words" {
 test "bytes are refused for the first reason that applies" {
   expect Snapshot.load(each("", "visitor,campaign")) fails :not_an_audience
 
-  saved = seen_by(0, 1000).save()
+  saved = newsletter().save()
   var newer = copy saved, flipped = copy saved
   newer[7] = 3
   flipped[4000] ^= 1
@@ -110,32 +110,31 @@ test "any change to one byte is refused, and so is any cut" {
 }
 
 test "impossible contents are damaged, though their checksum is good" {
-  (exact, sampled) = (seen_by(0, 1000), seen_by(0, 20_000))
-  (newsletter, video) = (fields_of(exact), fields_of(sampled))
-  both = fields_of(exact.intersection(sampled))
-  var swapped = copy newsletter, repeated = copy newsletter
+  (exact, sampled) = (fields_of(newsletter()), fields_of(video()))
+  both = fields_of(newsletter().intersection(video()))
+  var swapped = copy exact, repeated = copy exact
   swapped.hashes.swap(0, 1)
   repeated.hashes[999] = repeated.hashes[998]
   forgeries = [
     swapped,
     repeated,
-    Fields { ..video, hashes: video.hashes + [u64(video.cutoff)] },
-    Fields { ..video, cutoff: video.cutoff + 1 },
-    Fields { ..video, cutoff: video.cutoff - 1 },
-    Fields { ..video, ceiling: -2 },
-    Fields { ..video, ceiling: Int.min_value() },
+    Fields { ..sampled, hashes: sampled.hashes + [u64(sampled.cutoff)] },
+    Fields { ..sampled, cutoff: sampled.cutoff + 1 },
+    Fields { ..sampled, cutoff: sampled.cutoff - 1 },
+    Fields { ..sampled, ceiling: -2 },
+    Fields { ..sampled, ceiling: Int.min_value() },
     Fields { ..both, ceiling: 188 },
-    Fields { ..newsletter, ceiling: 1001 },
-    Fields { ..newsletter, ceiling: 999 },
-    Fields { ..newsletter, ceiling: none },
+    Fields { ..exact, ceiling: 1001 },
+    Fields { ..exact, ceiling: 999 },
+    Fields { ..exact, ceiling: none },
   ]
 
   for forgery in forgeries { expect Snapshot.load(forgery.bytes()) fails :damaged }
 
   // These are only just possible.
   for fields in [
-    Fields { ..video, hashes: video.hashes + [u64(video.cutoff - 1)] },
-    Fields { ..video, ceiling: Int.max_value() },
+    Fields { ..sampled, hashes: sampled.hashes + [u64(sampled.cutoff - 1)] },
+    Fields { ..sampled, ceiling: Int.max_value() },
     Fields { ..both, ceiling: 189 },
   ] {
     expect fields_of(Snapshot.load(fields.bytes())) == fields
@@ -185,7 +184,7 @@ test "loading takes no more memory than its bytes, whatever count they give" {
   // Eight times the third would wrap around to the true size.
   count: u64 = each(1000, 1001, (1 << 61) + 1000, 1 << 32, u64.max_value(), 999, 0)
   label = each("", "spring", "newsletter 2027-01-08")
-  bytes = Fields { ..fields_of(seen_by(0, 1000)), label, false_count: count }.bytes()
+  bytes = Fields { ..fields_of(newsletter()), label, false_count: count }.bytes()
   var reason: LoadError? = none
   expect sim.bytes_allocated(() => { reason = refusal(bytes) }) <= bytes.size
   expect reason == if count == 1000 { none } else { :damaged }

@@ -2,7 +2,7 @@ import audience { Estimate, Pick, Sketch, Snapshot, shortlist }
 import random
 import ../src/estimates { Luck }
 import ./helpers/audience_model { Modelled, Step, made_from, plain_estimate }
-import ./helpers/campaigns { Campaign, flyer, seen_by, wide }
+import ./helpers/campaigns { Campaign, flyer, seen_by, thirty_days, wide }
 
 // Measures every campaign in every round, by the public set operations.
 fn plain_shortlist(offered: [Snapshot], count: Int) -> List<Pick> {
@@ -151,13 +151,8 @@ test "a pick with a gain of 0 lowers the cutoff, and then a covered campaign isn
   expect picks.map(pick => pick.reach.quality) == [:exact, :unreliable, :unreliable]
 }
 
-fn month_and_campaign() -> List<Snapshot> {
-  days = List.filled_by(30, day => seen_by(10_000 * day, 10_000 * day + 15_000))
-  [Snapshot.union_of(days), seen_by(100_000, 315_000)]
-}
-
 test "a pick with a reliable gain can lower the cutoff, and so the reach" {
-  offered = month_and_campaign()
+  offered = [Snapshot.union_of(thirty_days()), seen_by(100_000, 315_000)]
   picks = shortlist(offered, 2)
   expect picks.map(pick => pick.campaign) == [0, 1] and offered[1].cutoff < offered[0].cutoff
   expect "{picks[0].reach}" == "about 303504 (301251 to 305449)"

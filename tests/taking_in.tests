@@ -2,13 +2,12 @@ import audience { Sketch, Snapshot }
 import random
 import ../src/sampling { hash_of }
 import ./helpers/audience_model { Step, made_from }
-import ./helpers/campaigns { Campaign, seen_by, sketch_of, wide }
+import ./helpers/campaigns { Campaign, newsletter, seen_by, sketch_of, thirty_days, video, wide }
 import ./helpers/chosen_hashes { Visit, visitor_with_hash }
 import ./helpers/sample_model { Sample, SmallCapacity, expect_sketch_holds }
 
 test "30 saved days roll up to the same bytes as one sketch of the month, or their trimmed union" {
-  saved = List.filled_by(30, day => seen_by(10_000 * day, 10_000 * day + 15_000).save())
-  days = saved.map(bytes => Snapshot.load(bytes))
+  days = thirty_days().map(day => Snapshot.load(day.save()))
   var month = Sketch.new()
   for day, snapshot in reverse days {
     month.take_in(snapshot)
@@ -26,10 +25,7 @@ test "30 saved days roll up to the same bytes as one sketch of the month, or the
 
 test "a roll-up is rougher than one sketch if it takes in trimmed days, or a roll-up of them" {
   var month = Sketch.new(), relayed = Sketch.new()
-  for day in 0..30 {
-    saved = seen_by(10_000 * day, 10_000 * day + 15_000).trimmed(100).save()
-    month.take_in(Snapshot.load(saved))
-  }
+  for day in thirty_days() { month.take_in(Snapshot.load(day.trimmed(100).save())) }
 
   expect "{month.estimate()}" == "about 297461 (283512 to 312092)"
   expect "{seen_by(0, 305_000).estimate()}" == "about 295507 (286456 to 304844)"
@@ -40,14 +36,14 @@ test "a roll-up is rougher than one sketch if it takes in trimmed days, or a rol
 
 test "a sketch goes on counting after it takes in a snapshot" {
   var sketch = Sketch.new()
-  sketch.take_in(seen_by(0, 20_000))
+  sketch.take_in(video())
   for visitor in 10_000..30_000 { sketch.add(u64(visitor)) }
   expect "{sketch.estimate()}" == "about 29180 (28335 to 30049)"
 }
 
 test "a small sketch lowers its cutoff until a snapshot fits" {
   var sketch = Sketch.new(64)
-  sketch.take_in(seen_by(0, 20_000))
+  sketch.take_in(video())
   expect sketch.snapshot() == wide()
   expect "{sketch.estimate()}" == "about 20182 (15673 to 25936, unreliable)"
 }
@@ -82,7 +78,7 @@ test "a sketch takes the cutoff of a snapshot that's certain to be empty" {
 
 test "a sketch that isn't exact has no ceiling, even if the snapshot had one" {
   var sketch = Sketch.new()
-  sketch.take_in(seen_by(0, 1000).intersection(seen_by(0, 20_000)))
+  sketch.take_in(newsletter().intersection(video()))
   expect "{sketch.estimate()}" == "about 1062 (930 to 1212)"
   expect sketch.snapshot().ceiling is none
 }

@@ -1,5 +1,5 @@
 import ./helpers/audience_model { Step, made_from }
-import ./helpers/campaigns { Campaign, seen_by }
+import ./helpers/campaigns { Campaign, newsletter }
 import ./helpers/sample_model { Sample, SmallCapacity, expect_snapshot_holds }
 
 test "a trimmed newsletter keeps its ceiling, and is exact until its cutoff falls" {
@@ -10,7 +10,7 @@ test "a trimmed newsletter keeps its ceiling, and is exact until its cutoff fall
     (100, "about 1000 (845 to 1000, unreliable)", 79),
   )
 
-  trimmed = seen_by(0, 1000).trimmed(max_hashes)
+  trimmed = newsletter().trimmed(max_hashes)
   expect "{trimmed.estimate()}" == expected
   expect trimmed.estimate().samples == samples and trimmed.ceiling == 1000
 }
