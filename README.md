@@ -5,26 +5,36 @@ Estimates how many visitors saw one campaign but missed another, and which campa
 It's a theta sketch. Each visitor's number is hashed, and only the hashes below a cutoff are stored, in one flat table (64 KB by default). When the table fills, the cutoff is lowered and the table is rebuilt in place. Counts are exact until then.
 
 ## Using it
-In your program's folder, with DIR for this one:
+Add the package to your own Stet project, with this folder's path in place of DIR:
 
     stet add DIR agency/audience
 
-```stet
+Save this program there as compare.stet, and run it with `stet run compare.stet`.
+
+```stet file=compare.stet
 import agency/audience { Sketch }
 
 fn main() {
-  var video = Sketch.new(), search = Sketch.new()
-  for visitor in 0..80_000 { video.add(u64(visitor)) }
-  for visitor in 50_000..100_000 { search.add(u64(visitor)) }
+  // Count each campaign's visitors in a sketch of its own.
+  var video_visits = Sketch.new(), search_visits = Sketch.new()
+  for visitor in 0..80_000 { video_visits.add(u64(visitor)) }
+  for visitor in 50_000..100_000 { search_visits.add(u64(visitor)) }
 
-  campaigns = [video.snapshot(), search.snapshot()]
-  Console.print("video only: {campaigns[0].difference(campaigns[1]).estimate()}")
-  for pick in audience.shortlist(campaigns, 2) {
+  // Take a snapshot of each sketch, and compare those.
+  (video, search) = (video_visits.snapshot(), search_visits.snapshot())
+  Console.print("either: {video.union(search).estimate()}")
+  Console.print("both: {video.intersection(search).estimate()}")
+  Console.print("video only: {video.difference(search).estimate()}")
+
+  // Pick up to two campaigns, each time the one that adds the most new visitors.
+  for pick in audience.shortlist([video, search], 2) {
     Console.print("campaign {pick.campaign} adds {pick.gain}")
   }
 }
 ```
-```text
+```text file=compare.txt
+either: about 98638 (95738 to 101626)
+both: about 30449 (28851 to 32134)
 video only: about 48704 (46675 to 50820)
 campaign 0 adds about 79152 (76130 to 82293)
 campaign 1 adds about 19486 (18007 to 21085)

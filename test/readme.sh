@@ -6,12 +6,15 @@ project=$(mktemp -d)
 trap 'rm -rf "$project"' EXIT
 cd "$project"
 
-for file in nightly.stet roll_up.stet roll_up.txt one_cutoff.stet one_cutoff.txt; do
+for file in $(sed -n 's/^```.* file=//p' "$package/README.md"); do
   sed -n "/^\`\`\`.* file=$file\$/,/^\`\`\`\$/p" "$package/README.md" | sed '1d;$d' > "$file"
 done
 
 cp "$package/package.stet" .
 stet add "$package" agency/audience
+stet run compare.stet > printed.txt
+diff compare.txt printed.txt
+
 stet build nightly.stet --dev -o nightly
 stet build roll_up.stet --dev -o roll_up
 for day in $(seq 0 29); do ./nightly "$day"; done
