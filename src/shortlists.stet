@@ -19,6 +19,7 @@ pub fn choose(campaigns: [Snapshot], count: Size) -> List<Pick> {
   var unpicked = Candidates.new(campaigns, reached)
   most_picks = min(count, campaigns.size)
   while picks.size < count {
+    // `reached` and `unpicked` follow the picks so far, each of which was the right one.
     invariant picks.size <= count and reached.is_union_of(campaigns, picks)
     invariant reached.is_among(campaigns) and unpicked.are_left_by(campaigns, picks, reached)
     invariant every n, pick in picks { is_best(campaigns, picks[..n], pick.campaign) }

@@ -246,6 +246,4 @@ pub proof fn is_all_below_its_cutoff(part: Snapshot, whole: Snapshot) {
   }
 
   claim part.hashes == whole.below(part.cutoff)
-
-  hash_lists.ascending_order_is_unique(part.hashes, whole.below(part.cutoff))
 }
